@@ -1,0 +1,70 @@
+// A typed event emitter. Events wait in a queue, and each one finishes its round of the listeners
+// before the next begins, so all listeners see events in one order.
+
+pub module
+
+import ./state { State }
+
+pub type Subscription = state.Subscription
+
+pub type Emitter<Event: Owned, Listener: Owned> {
+  wants: fn(Listener, Event) -> Bool,
+  state: State<Event, Listener>,
+}
+
+// What a handler may do to the emitter that's calling it. It has no `dispatch`, so rounds can't
+// nest, and it's unique, so a handler can't keep a copy and rewind to it.
+pub unique type Context<Event: Owned, Listener: Owned> {
+  pub readonly subscription: Subscription,  // The subscription of the listener that's being called.
+  state: State<Event, Listener>,
+}
+
+// Returns an emitter with no listeners. A listener gets only the events for which `wants` is true,
+// and it's asked when that listener's turn comes.
+pub fn Emitter.new(take wants: fn(Listener, Event) -> Bool) -> Emitter<Event, Listener> {
+  Emitter { wants, state: State.new() }
+}
+
+// Adds a listener for the events that are emitted from now on. A higher priority is called first,
+// and equal priorities are called in the order that they subscribed.
+pub fn Emitter.subscribe(
+  edit self,
+  take listener: Listener,
+  priority: Int = 0,
+) -> ignorable Subscription {
+  @state.subscribe(listener, priority)
+}
+
+// Returns a subscription's listener, with any edits that handlers have made to it.
+pub fn Emitter.listener(self, subscription: Subscription) -> read Listener? {
+  @state.listener(subscription)
+}
+
+// Adds an event to the queue. Nobody hears it until a dispatch.
+pub fn Emitter.emit(edit self, take event: Event) { @state.emit(event) }
+
+// Returns how many events are queued, including one that's partway through its round.
+pub fn Emitter.queued_count(self) -> Size { @state.queued_count() }
+
+// Calls `handle` for each event and each listener that wants it, until the queue is empty.
+pub fn Emitter.dispatch(
+  edit self,
+  handle: fn(edit Listener, Event, edit Context<Event, Listener>),
+) {
+  while @state.advance(@wants) is some(subscription) { @deliver(subscription, handle) }
+}
+
+fn Emitter.deliver(
+  edit self,
+  subscription: Subscription,
+  handle: fn(edit Listener, Event, edit Context<Event, Listener>),
+) {
+  var delivery = @state.begin_delivery(subscription)
+  var context = Context { subscription, state: replace(edit @state, State.new()) }
+  handle(edit delivery.listener, delivery.event.value, edit context)
+  swap(edit @state, edit context.state)
+  @state.end_delivery(delivery)
+}
+
+// Adds an event to the back of the queue, so it waits for the rounds of all earlier ones.
+pub fn Context.emit(edit self, take event: Event) { @state.emit(event) }

@@ -1,0 +1,79 @@
+// In these tests an event is a number, and a listener is a name with the events that it wants.
+data Named { name: Text, only: Int? = none }
+
+type Bus = Emitter<Int, Named>
+
+fn wants(listener: Named, event: Int) -> Bool { listener.only is none or listener.only == event }
+
+fn named(name: Str) -> Named { Named { name } }
+
+// Dispatches, and returns the deliveries, as in "a1 b1".
+fn heard_with(edit bus: Bus, react: fn(Str, Int, edit Context<Int, Named>)) -> Text {
+  var log = List<Text>()
+  bus.dispatch((edit listener, event, edit context) => {
+    log.push("{listener.name}{event}")
+    react(listener.name, event, edit context)
+  })
+
+  log.join(" ")
+}
+
+fn heard(edit bus: Bus) -> Text {
+  heard_with(edit bus, (_, _, edit _context) => {})
+}
+
+test "a higher priority goes first, and equal ones go in subscription order" {
+  var bus = Bus.new(wants)
+  bus.subscribe(named("c"))
+  bus.subscribe(named("f"), priority: Int.min_value())
+  bus.subscribe(named("b"), priority: 5)
+  bus.subscribe(named("e"), priority: -1)
+  bus.subscribe(named("d"))
+  bus.subscribe(named("a"), priority: Int.max_value())
+  bus.emit(1)
+  expect heard(edit bus) == "a1 b1 c1 d1 e1 f1"
+  expect heard(edit bus) == ""
+}
+
+test "a nested emission waits for the round, and for the events that were queued before it" {
+  var bus = Bus.new(wants)
+  bus.subscribe(named("a"))
+  bus.subscribe(named("b"))
+  bus.emit(1)
+  bus.emit(2)
+  log = heard_with(edit bus, (name, event, edit context) => {
+    if name == "a" and event == 1 { context.emit(3) }
+  })
+
+  expect log == "a1 b1 a2 b2 a3 b3"
+}
+
+test "a listener gets only the events that it wants, and one that nobody wants is dropped" {
+  var bus = Bus.new(wants)
+  bus.subscribe(Named { name: "a", only: 3 })
+  bus.subscribe(Named { name: "b", only: 1 })
+  for event in 1..=4 { bus.emit(event) }
+  expect bus.queued_count() == 4
+  expect heard(edit bus) == "b1 a3"
+  expect bus.queued_count() == 0
+}
+
+test "a listener misses the events that were emitted before it subscribed" {
+  var bus = Bus.new(wants)
+  bus.emit(1)
+  bus.subscribe(named("a"))
+  bus.emit(2)
+  expect heard(edit bus) == "a2"
+}
+
+test "a handler's edit to its listener is kept, and can change what the listener wants" {
+  var bus = Bus.new(wants)
+  stepper = bus.subscribe(Named { name: "a", only: 1 })
+  for event in 1..=4 { bus.emit(event) }
+  bus.dispatch((edit listener, event, edit context) => {
+    expect context.subscription == stepper
+    listener = Named { name: "{listener.name}{event}", only: event + 2 }
+  })
+
+  expect bus.listener(stepper) == Named { name: "a13", only: 5 }
+}

@@ -1,0 +1,99 @@
+// An emitter's subscriptions and queue, and the rule for which delivery comes next.
+
+import sorted { SortedMap }
+
+// Identifies one subscription. An emitter never gives out the same one twice, but nothing ties it
+// to that emitter, so don't use it with another.
+pub type Subscription { rank: Rank }
+
+// A subscription's place in every round, lowest first. It's made of the priority, reversed, and the
+// number of subscriptions that were made before this one.
+type Rank = (Int, Int)
+
+type Subscriber<Listener: Owned> {
+  listener: Listener?,  // This is none only while a Delivery holds the listener.
+}
+
+type Queued<Event: Owned> {
+  event: Frozen<Event>,  // A Delivery shares it, so that it's never copied.
+  audience: Int,  // How many subscriptions had been made when it was emitted. Later ones miss it.
+}
+
+pub type State<Event: Owned, Listener: Owned> {
+  subscribers: SortedMap<Rank, Subscriber<Listener>>,
+  subscriptions_made: Int,
+  queue: Deque<Queued<Event>>,  // An event stays at the front until its round is over.
+  last_called: Rank?,  // How far that round has got. A rank stays meaningful if its owner leaves.
+}
+
+// One call of a handler. It holds the listener, so that the handler can edit both that and the
+// State.
+pub data Delivery<Event: Owned, Listener: Owned> {
+  subscription: Subscription,
+  listener: Listener,
+  event: Frozen<Event>,
+}
+
+pub fn State.new() -> State<Event, Listener> {
+  State { subscribers: SortedMap.new(), subscriptions_made: 0, queue: Deque(), last_called: none }
+}
+
+pub fn State.queued_count(self) -> Size { @queue.size }
+
+pub fn State.listener(self, subscription: Subscription) -> read Listener? {
+  subscriber = try @subscribers.get(subscription.rank)
+  try subscriber.listener
+}
+
+pub fn State.subscribe(edit self, take listener: Listener, priority: Int) -> Subscription {
+  // Unlike -priority, this can't overflow.
+  rank = (-1 - priority, @subscriptions_made)
+  @subscriptions_made += 1
+  _ = @subscribers.put(rank, Subscriber { listener })
+  Subscription { rank }
+}
+
+pub fn State.emit(edit self, take event: Event) {
+  @queue.push_back(Queued { event: Frozen.of(event), audience: @subscriptions_made })
+}
+
+// Drops the events whose rounds are over, and returns who is due to hear the first that's left.
+pub fn State.advance(edit self, wants: fn(Listener, Event) -> Bool) -> Subscription? {
+  while not @queue.is_empty() {
+    if @next_in_round(wants) is some(rank) { return Subscription { rank } }
+    @queue.pop_front()
+    @last_called = none
+  }
+
+  none
+}
+
+fn State.next_in_round(self, wants: fn(Listener, Event) -> Bool) -> Rank? {
+  queued = try @queue.first()
+  everyone = @subscribers.iter()
+  waiting = if @last_called is some(rank) { everyone.greater_than(rank) } else { everyone }
+  for entry in waiting {
+    if entry.key.1 < queued.audience
+        and entry.value.listener is some(listener)
+        and wants(listener, queued.event.value) {
+      return entry.key
+    }
+  }
+
+  none
+}
+
+// Starts the delivery that `advance` has just found.
+pub fn State.begin_delivery(edit self, subscription: Subscription) -> Delivery<Event, Listener> {
+  @last_called = subscription.rank
+  edit subscriber = @subscribers.get(subscription.rank) else panic("advance finds a subscriber")
+  listener = subscriber.listener.take() else panic("deliveries don't overlap")
+  Delivery { subscription, listener, event: @queue[0].event }
+}
+
+// Puts the listener back.
+pub fn State.end_delivery(edit self, take delivery: Delivery<Event, Listener>) {
+  if edit @subscribers.get(delivery.subscription.rank) is some(subscriber) {
+    subscriber.listener = take delivery.listener
+  }
+}
