@@ -35,7 +35,21 @@ pub fn Emitter.subscribe(
   @state.subscribe(listener, priority)
 }
 
-// Returns a subscription's listener, with any edits that handlers have made to it.
+// Ends a subscription at once, so its listener doesn't get even the events that are already queued.
+// Returns false if it had already ended.
+pub fn Emitter.unsubscribe(edit self, subscription: Subscription) -> ignorable Bool {
+  @state.unsubscribe(subscription)
+}
+
+pub fn Emitter.is_subscribed(self, subscription: Subscription) -> Bool {
+  @state.is_subscribed(subscription)
+}
+
+// Returns how many subscriptions haven't ended.
+pub fn Emitter.subscription_count(self) -> Size { @state.subscription_count() }
+
+// Returns a subscription's listener, with any edits that handlers have made to it, or none if the
+// subscription has ended.
 pub fn Emitter.listener(self, subscription: Subscription) -> read Listener? {
   @state.listener(subscription)
 }
@@ -68,3 +82,21 @@ fn Emitter.deliver(
 
 // Adds an event to the back of the queue, so it waits for the rounds of all earlier ones.
 pub fn Context.emit(edit self, take event: Event) { @state.emit(event) }
+
+// The rest work as the Emitter's methods do, and take effect at once.
+
+pub fn Context.subscribe(
+  edit self,
+  take listener: Listener,
+  priority: Int = 0,
+) -> ignorable Subscription {
+  @state.subscribe(listener, priority)
+}
+
+pub fn Context.unsubscribe(edit self, subscription: Subscription) -> ignorable Bool {
+  @state.unsubscribe(subscription)
+}
+
+pub fn Context.is_subscribed(self, subscription: Subscription) -> Bool {
+  @state.is_subscribed(subscription)
+}

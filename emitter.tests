@@ -77,3 +77,55 @@ test "a handler's edit to its listener is kept, and can change what the listener
 
   expect bus.listener(stepper) == Named { name: "a13", only: 5 }
 }
+
+test "an unsubscribed listener misses even the events that were already queued" {
+  var bus = Bus.new(wants)
+  a = bus.subscribe(named("a"))
+  bus.emit(1)
+  expect bus.is_subscribed(a) and bus.unsubscribe(a)
+  expect not bus.is_subscribed(a) and bus.listener(a) is none and bus.subscription_count() == 0
+  expect heard(edit bus) == ""
+}
+
+test "an ended subscription isn't mistaken for a later one" {
+  var bus = Bus.new(wants)
+  first = bus.subscribe(named("a"))
+  bus.unsubscribe(first)
+  second = bus.subscribe(named("a"))
+  expect not bus.unsubscribe(first)
+  expect bus.is_subscribed(second)
+}
+
+test "unsubscribing midway through a round takes effect at once, and skips nobody else" {
+  var bus = Bus.new(wants)
+  subscriptions = ["a", "b", "c", "d"].map(name => bus.subscribe(named(name)))
+  bus.emit(1)
+  bus.emit(2)
+  target = each(0..3)
+  log = heard_with(edit bus, (name, event, edit context) => {
+    if name == "b" and event == 1 {
+      expect context.is_subscribed(subscriptions[target])
+      expect context.unsubscribe(subscriptions[target])
+      expect not context.is_subscribed(subscriptions[target])
+    }
+  })
+
+  expect log == ["a1 b1 c1 d1 b2 c2 d2", "a1 b1 c1 d1 a2 c2 d2", "a1 b1 d1 a2 b2 d2"][target]
+}
+
+test "a listener that a handler subscribes hears only what's emitted after that" {
+  var bus = Bus.new(wants)
+  bus.subscribe(named("a"))
+  bus.emit(1)
+  bus.emit(2)
+  log = heard_with(edit bus, (_, event, edit context) => {
+    if event == 1 {
+      context.emit(3)
+      context.subscribe(named("late"), priority: -1)
+      context.subscribe(named("early"), priority: 1)
+      context.emit(4)
+    }
+  })
+
+  expect log == "a1 a2 a3 early4 a4 late4"
+}

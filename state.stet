@@ -40,6 +40,12 @@ pub fn State.new() -> State<Event, Listener> {
 
 pub fn State.queued_count(self) -> Size { @queue.size }
 
+pub fn State.subscription_count(self) -> Size { @subscribers.size }
+
+pub fn State.is_subscribed(self, subscription: Subscription) -> Bool {
+  @subscribers.has(subscription.rank)
+}
+
 pub fn State.listener(self, subscription: Subscription) -> read Listener? {
   subscriber = try @subscribers.get(subscription.rank)
   try subscriber.listener
@@ -51,6 +57,10 @@ pub fn State.subscribe(edit self, take listener: Listener, priority: Int) -> Sub
   @subscriptions_made += 1
   _ = @subscribers.put(rank, Subscriber { listener })
   Subscription { rank }
+}
+
+pub fn State.unsubscribe(edit self, subscription: Subscription) -> Bool {
+  @subscribers.remove(subscription.rank) is not none
 }
 
 pub fn State.emit(edit self, take event: Event) {
@@ -91,7 +101,7 @@ pub fn State.begin_delivery(edit self, subscription: Subscription) -> Delivery<E
   Delivery { subscription, listener, event: @queue[0].event }
 }
 
-// Puts the listener back.
+// Puts the listener back, unless its subscription has ended.
 pub fn State.end_delivery(edit self, take delivery: Delivery<Event, Listener>) {
   if edit @subscribers.get(delivery.subscription.rank) is some(subscriber) {
     subscriber.listener = take delivery.listener
