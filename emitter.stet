@@ -26,13 +26,15 @@ pub fn Emitter.new(take wants: fn(Listener, Event) -> Bool) -> Emitter<Event, Li
 }
 
 // Adds a listener for the events that are emitted from now on. A higher priority is called first,
-// and equal priorities are called in the order that they subscribed.
+// and equal priorities are called in the order that they subscribed. With `once`, the subscription
+// ends just before the listener's first call.
 pub fn Emitter.subscribe(
   edit self,
   take listener: Listener,
   priority: Int = 0,
+  once: Bool = false,
 ) -> ignorable Subscription {
-  @state.subscribe(listener, priority)
+  @state.subscribe(listener, priority, once)
 }
 
 // Ends a subscription at once, so its listener doesn't get even the events that are already queued.
@@ -89,8 +91,9 @@ pub fn Context.subscribe(
   edit self,
   take listener: Listener,
   priority: Int = 0,
+  once: Bool = false,
 ) -> ignorable Subscription {
-  @state.subscribe(listener, priority)
+  @state.subscribe(listener, priority, once)
 }
 
 pub fn Context.unsubscribe(edit self, subscription: Subscription) -> ignorable Bool {

@@ -129,3 +129,38 @@ test "a listener that a handler subscribes hears only what's emitted after that"
 
   expect log == "a1 a2 a3 early4 a4 late4"
 }
+
+test "a one-shot listener is called once, even if it emits the event again" {
+  var bus = Bus.new(wants)
+  bus.subscribe(named("a"), once: true)
+  bus.subscribe(named("b"))
+  bus.emit(1)
+  log = heard_with(edit bus, (name, event, edit context) => {
+    if name == "a" {
+      expect not context.is_subscribed(context.subscription)
+      context.emit(event)
+    }
+  })
+
+  expect log == "a1 b1 b1"
+  expect bus.subscription_count() == 1
+}
+
+test "a one-shot listener isn't used up by an event that it doesn't want" {
+  var bus = Bus.new(wants)
+  bus.subscribe(Named { name: "a", only: 2 }, once: true)
+  for event in [1, 2, 2] { bus.emit(event) }
+  expect heard(edit bus) == "a2"
+}
+
+test "a one-shot listener that subscribes again doesn't get the same event twice" {
+  var bus = Bus.new(wants)
+  bus.subscribe(named("a"), once: true)
+  bus.emit(1)
+  log = heard_with(edit bus, (name, event, edit context) => {
+    context.subscribe(named(name), once: true)
+    if event < 3 { context.emit(event + 1) }
+  })
+
+  expect log == "a1 a2 a3"
+}

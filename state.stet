@@ -12,6 +12,7 @@ type Rank = (Int, Int)
 
 type Subscriber<Listener: Owned> {
   listener: Listener?,  // This is none only while a Delivery holds the listener.
+  once: Bool,
 }
 
 type Queued<Event: Owned> {
@@ -51,11 +52,16 @@ pub fn State.listener(self, subscription: Subscription) -> read Listener? {
   try subscriber.listener
 }
 
-pub fn State.subscribe(edit self, take listener: Listener, priority: Int) -> Subscription {
+pub fn State.subscribe(
+  edit self,
+  take listener: Listener,
+  priority: Int,
+  once: Bool,
+) -> Subscription {
   // Unlike -priority, this can't overflow.
   rank = (-1 - priority, @subscriptions_made)
   @subscriptions_made += 1
-  _ = @subscribers.put(rank, Subscriber { listener })
+  _ = @subscribers.put(rank, Subscriber { listener, once })
   Subscription { rank }
 }
 
@@ -98,6 +104,9 @@ pub fn State.begin_delivery(edit self, subscription: Subscription) -> Delivery<E
   @last_called = subscription.rank
   edit subscriber = @subscribers.get(subscription.rank) else panic("advance finds a subscriber")
   listener = subscriber.listener.take() else panic("deliveries don't overlap")
+
+  // This comes before the call, so that nothing the handler does can lead to a second one.
+  if subscriber.once { _ = @unsubscribe(subscription) }
   Delivery { subscription, listener, event: @queue[0].event }
 }
 
