@@ -6,6 +6,8 @@ pub module
 import ./state { State }
 
 pub type Subscription = state.Subscription
+pub type Scope = state.Scope
+pub type ScopeEnded = state.ScopeEnded
 
 pub type Emitter<Event: Owned, Listener: Owned> {
   wants: fn(Listener, Event) -> Bool,
@@ -34,7 +36,7 @@ pub fn Emitter.subscribe(
   priority: Int = 0,
   once: Bool = false,
 ) -> ignorable Subscription {
-  @state.subscribe(listener, priority, once)
+  @state.subscribe(listener, priority, once, scope: none)
 }
 
 // Ends a subscription at once, so its listener doesn't get even the events that are already queued.
@@ -55,6 +57,26 @@ pub fn Emitter.subscription_count(self) -> Size { @state.subscription_count() }
 pub fn Emitter.listener(self, subscription: Subscription) -> read Listener? {
   @state.listener(subscription)
 }
+
+// Starts a group of subscriptions that can be ended together. It takes memory until it's ended.
+pub fn Emitter.open_scope(edit self) -> Scope { @state.open_scope() }
+
+// Works as `subscribe` does, but the subscription also ends when the scope does. If the scope has
+// already ended, it fails and changes nothing.
+pub fn Emitter.subscribe_in(
+  edit self,
+  scope: Scope,
+  take listener: Listener,
+  priority: Int = 0,
+  once: Bool = false,
+) -> ignorable Subscription fails ScopeEnded {
+  @state.subscribe_in(scope, listener, priority, once)
+}
+
+// Ends a scope and all of its subscriptions at once. Returns false if it had already ended.
+pub fn Emitter.end_scope(edit self, scope: Scope) -> ignorable Bool { @state.end_scope(scope) }
+
+pub fn Emitter.is_open(self, scope: Scope) -> Bool { @state.is_open(scope) }
 
 // Adds an event to the queue. Nobody hears it until a dispatch.
 pub fn Emitter.emit(edit self, take event: Event) { @state.emit(event) }
@@ -93,7 +115,7 @@ pub fn Context.subscribe(
   priority: Int = 0,
   once: Bool = false,
 ) -> ignorable Subscription {
-  @state.subscribe(listener, priority, once)
+  @state.subscribe(listener, priority, once, scope: none)
 }
 
 pub fn Context.unsubscribe(edit self, subscription: Subscription) -> ignorable Bool {
@@ -103,3 +125,19 @@ pub fn Context.unsubscribe(edit self, subscription: Subscription) -> ignorable B
 pub fn Context.is_subscribed(self, subscription: Subscription) -> Bool {
   @state.is_subscribed(subscription)
 }
+
+pub fn Context.open_scope(edit self) -> Scope { @state.open_scope() }
+
+pub fn Context.subscribe_in(
+  edit self,
+  scope: Scope,
+  take listener: Listener,
+  priority: Int = 0,
+  once: Bool = false,
+) -> ignorable Subscription fails ScopeEnded {
+  @state.subscribe_in(scope, listener, priority, once)
+}
+
+pub fn Context.end_scope(edit self, scope: Scope) -> ignorable Bool { @state.end_scope(scope) }
+
+pub fn Context.is_open(self, scope: Scope) -> Bool { @state.is_open(scope) }

@@ -164,3 +164,45 @@ test "a one-shot listener that subscribes again doesn't get the same event twice
 
   expect log == "a1 a2 a3"
 }
+
+test "ending a scope ends its own subscriptions and no others" {
+  var bus = Bus.new(wants)
+  level = bus.open_scope()
+  menu = bus.open_scope()
+  bus.subscribe(named("a"))
+  bus.subscribe_in(level, named("b"))
+  bus.subscribe_in(menu, named("c"), priority: 1)
+  bus.subscribe_in(level, named("d"), once: true)
+  bus.emit(1)
+  expect bus.end_scope(level) and not bus.end_scope(level)
+  expect not bus.is_open(level) and bus.is_open(menu)
+  expect heard(edit bus) == "c1 a1"
+}
+
+test "a handler can end its own scope midway through a round, and open another" {
+  var bus = Bus.new(wants)
+  level = bus.open_scope()
+  bus.subscribe_in(level, named("a"))
+  bus.subscribe_in(level, named("b"))
+  bus.subscribe(named("c"))
+  bus.emit(1)
+  log = heard_with(edit bus, (name, _, edit context) => {
+    if name == "a" {
+      expect context.end_scope(level) and not context.is_open(level)
+      expect context.subscribe_in(level, named("x")) fails ScopeEnded {}
+      _ = context.subscribe_in(context.open_scope(), named("d")) catch _ { panic("it's open") }
+      context.emit(2)
+    }
+  })
+
+  expect log == "a1 c1 c2 d2"
+}
+
+test "a scope that has ended takes no more subscriptions, even once another has opened" {
+  var bus = Bus.new(wants)
+  ended = bus.open_scope()
+  bus.end_scope(ended)
+  _ = bus.open_scope()
+  expect bus.subscribe_in(ended, named("a")) fails ScopeEnded {}
+  expect bus.subscription_count() == 0
+}

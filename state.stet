@@ -10,9 +10,20 @@ pub type Subscription { rank: Rank }
 // number of subscriptions that were made before this one.
 type Rank = (Int, Int)
 
+// Identifies a group of subscriptions that end together. Use it only with the emitter that made it.
+pub type Scope { number: Int }
+
+// A listener couldn't be subscribed, because its scope had already ended.
+pub data ScopeEnded {}
+
+ScopeEnded is Shown {
+  fn text(self) -> Text { "can't subscribe in a scope that has ended" }
+}
+
 type Subscriber<Listener: Owned> {
   listener: Listener?,  // This is none only while a Delivery holds the listener.
   once: Bool,
+  scope: Scope?,
 }
 
 type Queued<Event: Owned> {
@@ -23,6 +34,8 @@ type Queued<Event: Owned> {
 pub type State<Event: Owned, Listener: Owned> {
   subscribers: SortedMap<Rank, Subscriber<Listener>>,
   subscriptions_made: Int,
+  scopes: Map<Scope, Set<Subscription>>,  // The members of each scope that hasn't ended.
+  scopes_made: Int,
   queue: Deque<Queued<Event>>,  // An event stays at the front until its round is over.
   last_called: Rank?,  // How far that round has got. A rank stays meaningful if its owner leaves.
 }
@@ -36,7 +49,14 @@ pub data Delivery<Event: Owned, Listener: Owned> {
 }
 
 pub fn State.new() -> State<Event, Listener> {
-  State { subscribers: SortedMap.new(), subscriptions_made: 0, queue: Deque(), last_called: none }
+  State {
+    subscribers: SortedMap.new(),
+    subscriptions_made: 0,
+    scopes: Map(),
+    scopes_made: 0,
+    queue: Deque(),
+    last_called: none,
+  }
 }
 
 pub fn State.queued_count(self) -> Size { @queue.size }
@@ -46,6 +66,8 @@ pub fn State.subscription_count(self) -> Size { @subscribers.size }
 pub fn State.is_subscribed(self, subscription: Subscription) -> Bool {
   @subscribers.has(subscription.rank)
 }
+
+pub fn State.is_open(self, scope: Scope) -> Bool { @scopes.has(scope) }
 
 pub fn State.listener(self, subscription: Subscription) -> read Listener? {
   subscriber = try @subscribers.get(subscription.rank)
@@ -57,16 +79,50 @@ pub fn State.subscribe(
   take listener: Listener,
   priority: Int,
   once: Bool,
+  scope: Scope?,
 ) -> Subscription {
+  require if scope is some(chosen) { @is_open(chosen) }
+
   // Unlike -priority, this can't overflow.
   rank = (-1 - priority, @subscriptions_made)
   @subscriptions_made += 1
-  _ = @subscribers.put(rank, Subscriber { listener, once })
+  _ = @subscribers.put(rank, Subscriber { listener, once, scope })
+  if scope is some(chosen) { @scopes[chosen].add(Subscription { rank }) }
   Subscription { rank }
 }
 
+pub fn State.subscribe_in(
+  edit self,
+  scope: Scope,
+  take listener: Listener,
+  priority: Int,
+  once: Bool,
+) -> Subscription fails ScopeEnded {
+  if not @is_open(scope) { fail ScopeEnded {} }
+  @subscribe(listener, priority, once, scope)
+}
+
 pub fn State.unsubscribe(edit self, subscription: Subscription) -> Bool {
-  @subscribers.remove(subscription.rank) is not none
+  subscriber = @subscribers.remove(subscription.rank) else return false
+  if subscriber.scope is some(scope) {
+    edit members = @scopes.get(scope) else panic("a scope outlasts its members")
+    members.swap_remove(subscription)
+  }
+
+  true
+}
+
+pub fn State.open_scope(edit self) -> Scope {
+  scope = Scope { number: @scopes_made }
+  @scopes_made += 1
+  @scopes[scope] = Set()
+  scope
+}
+
+pub fn State.end_scope(edit self, scope: Scope) -> Bool {
+  members = @scopes.swap_remove(scope) else return false
+  for member in members { _ = @subscribers.remove(member.rank) }
+  true
 }
 
 pub fn State.emit(edit self, take event: Event) {
