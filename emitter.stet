@@ -9,6 +9,9 @@ pub type Subscription = state.Subscription
 pub type Scope = state.Scope
 pub type ScopeEnded = state.ScopeEnded
 
+// How a dispatch with a limit ended. `:paused` means that another delivery is due.
+pub type Outcome = finished | paused
+
 pub type Emitter<Event: Owned, Listener: Owned> {
   wants: fn(Listener, Event) -> Bool,
   state: State<Event, Listener>,
@@ -90,6 +93,21 @@ pub fn Emitter.dispatch(
   handle: fn(edit Listener, Event, edit Context<Event, Listener>),
 ) {
   while @state.advance(@wants) is some(subscription) { @deliver(subscription, handle) }
+}
+
+// Works as `dispatch` does, but calls `handle` at most `limit` times. It may pause midway through a
+// round, and the next dispatch carries on exactly where it stopped.
+pub fn Emitter.dispatch_at_most(
+  edit self,
+  limit: Size,
+  handle: fn(edit Listener, Event, edit Context<Event, Listener>),
+) -> Outcome {
+  for _ in 0..limit {
+    subscription = @state.advance(@wants) else return :finished
+    @deliver(subscription, handle)
+  }
+
+  if @state.advance(@wants) is none { :finished } else { :paused }
 }
 
 fn Emitter.deliver(

@@ -206,3 +206,58 @@ test "a scope that has ended takes no more subscriptions, even once another has 
   expect bus.subscribe_in(ended, named("a")) fails ScopeEnded {}
   expect bus.subscription_count() == 0
 }
+
+// Makes up to `limit` deliveries of a cascade that never ends, since "a" emits the next number.
+fn cascade(edit bus: Bus, limit: Size) -> Text {
+  var log = List<Text>()
+  outcome = bus.dispatch_at_most(limit, (edit listener, event, edit context) => {
+    log.push("{listener.name}{event}")
+    if listener.name == "a" { context.emit(event + 1) }
+  })
+
+  "{log.join(" ")} ({outcome.name})"
+}
+
+test "a limit pauses an endless cascade, even midway through a round" {
+  var bus = Bus.new(wants)
+  bus.subscribe(named("a"))
+  bus.subscribe(named("b"))
+  bus.emit(1)
+  expect cascade(edit bus, 0) == " (paused)"
+  expect cascade(edit bus, 3) == "a1 b1 a2 (paused)"
+  expect bus.queued_count() == 2
+  expect cascade(edit bus, 3) == "b2 a3 b3 (paused)"
+}
+
+test "a dispatch has finished if nobody wants what's left, even at its limit" {
+  var bus = Bus.new(wants)
+  expect cascade(edit bus, 0) == " (finished)"
+  bus.subscribe(Named { name: "b", only: 1 })
+  for event in [2, 1, 2] { bus.emit(event) }
+  expect cascade(edit bus, 1) == "b1 (finished)"
+  expect bus.queued_count() == 0
+}
+
+test "changes during a pause work as they do in a handler" {
+  var bus = Bus.new(wants)
+  bus.subscribe(named("b"))
+  next = bus.subscribe(named("c"), once: true)
+  bus.subscribe(named("d"))
+  bus.emit(1)
+  expect cascade(edit bus, 1) == "b1 (paused)"
+  expect bus.unsubscribe(next)
+  bus.subscribe(named("e"))
+  bus.emit(2)
+  expect cascade(edit bus, 9) == "d1 b2 d2 e2 (finished)"
+}
+
+test "a copy of a paused emitter carries on by itself" {
+  var bus = Bus.new(wants)
+  bus.subscribe(named("a"))
+  bus.subscribe(named("b"), once: true)
+  bus.emit(1)
+  expect cascade(edit bus, 1) == "a1 (paused)"
+  var snapshot = copy bus
+  expect cascade(edit bus, 3) == "b1 a2 a3 (paused)"
+  expect cascade(edit snapshot, 3) == "b1 a2 a3 (paused)"
+}
