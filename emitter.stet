@@ -3,7 +3,7 @@
 
 pub module
 
-import ./state { State }
+import ./state { Delivery, State }
 
 pub type Subscription = state.Subscription
 pub type Scope = state.Scope
@@ -87,21 +87,23 @@ pub fn Emitter.emit(edit self, take event: Event) { @state.emit(event) }
 // Returns how many events are queued, including one that's partway through its round.
 pub fn Emitter.queued_count(self) -> Size { @state.queued_count() }
 
-// Calls `handle` for each event and each listener that wants it, until the queue is empty.
-pub fn Emitter.dispatch(
+// Calls `handle` for each event and each listener that wants it, until the queue is empty. If
+// `handle` fails, so does this. That delivery still counts and what it did stays done, so the next
+// dispatch starts with the one after it.
+pub fn Emitter.dispatch<Event: Owned, Listener: Owned, E>(
   edit self,
-  handle: fn(edit Listener, Event, edit Context<Event, Listener>),
-) {
+  handle: fn(edit Listener, Event, edit Context<Event, Listener>) fails E,
+) fails E {
   while @state.advance(@wants) is some(subscription) { @deliver(subscription, handle) }
 }
 
 // Works as `dispatch` does, but calls `handle` at most `limit` times. It may pause midway through a
 // round, and the next dispatch carries on exactly where it stopped.
-pub fn Emitter.dispatch_at_most(
+pub fn Emitter.dispatch_at_most<Event: Owned, Listener: Owned, E>(
   edit self,
   limit: Size,
-  handle: fn(edit Listener, Event, edit Context<Event, Listener>),
-) -> Outcome {
+  handle: fn(edit Listener, Event, edit Context<Event, Listener>) fails E,
+) -> Outcome fails E {
   for _ in 0..limit {
     subscription = @state.advance(@wants) else return :finished
     @deliver(subscription, handle)
@@ -110,15 +112,28 @@ pub fn Emitter.dispatch_at_most(
   if @state.advance(@wants) is none { :finished } else { :paused }
 }
 
-fn Emitter.deliver(
+fn Emitter.deliver<Event: Owned, Listener: Owned, E>(
   edit self,
   subscription: Subscription,
-  handle: fn(edit Listener, Event, edit Context<Event, Listener>),
-) {
+  handle: fn(edit Listener, Event, edit Context<Event, Listener>) fails E,
+) fails E {
   var delivery = @state.begin_delivery(subscription)
   var context = Context { subscription, state: replace(edit @state, State.new()) }
-  handle(edit delivery.listener, delivery.event.value, edit context)
-  swap(edit @state, edit context.state)
+  handle(edit delivery.listener, delivery.event.value, edit context) catch e {
+    @take_back(context, delivery)
+    fail e
+  }
+
+  @take_back(context, delivery)
+}
+
+// Takes back the state and the listener that were lent to a handler.
+fn Emitter.take_back(
+  edit self,
+  take context: Context<Event, Listener>,
+  take delivery: Delivery<Event, Listener>,
+) {
+  @state = take context.state
   @state.end_delivery(delivery)
 }
 

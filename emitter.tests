@@ -261,3 +261,32 @@ test "a copy of a paused emitter carries on by itself" {
   expect cascade(edit bus, 3) == "b1 a2 a3 (paused)"
   expect cascade(edit snapshot, 3) == "b1 a2 a3 (paused)"
 }
+
+data Broken { event: Int }
+
+test "a handler's failure stops the dispatch, and the next one neither repeats nor loses anything" {
+  var bus = Bus.new(wants)
+  once = each(false, true)
+  bus.subscribe(named("a"), once: once)
+  bus.subscribe(named("b"))
+  bus.emit(1)
+  expect bus.dispatch((edit listener, event, edit context) => {
+    listener.name = "edited"
+    context.emit(2)
+    fail Broken { event }
+  }) fails Broken { event: 1 }
+
+  expect heard(edit bus) == if once { "b1 b2" } else { "b1 edited2 b2" }
+}
+
+test "a failure passes through a dispatch with a limit" {
+  var bus = Bus.new(wants)
+  bus.subscribe(named("a"))
+  bus.emit(1)
+  bus.emit(2)
+  expect bus.dispatch_at_most(5, (edit _listener, event, edit _context) => {
+    fail Broken { event }
+  }) fails Broken { event: 1 }
+
+  expect heard(edit bus) == "a2"
+}
