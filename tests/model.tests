@@ -1,0 +1,269 @@
+// Compares the package with a plain model, through its public interface.
+
+import emitter { Context, Emitter, Scope, Subscription }
+import random
+
+type Topic = red | blue
+type Priority = Int where -1 <= it <= 1
+
+// Events and listeners are numbered in the order that they're made.
+data Event { number: Int, topic: Topic }
+data Listener { number: Int, topic: Topic?, calls: Int = 0 }
+data Call { listener: Int, event: Int, earlier_calls: Int }
+
+// A u16 picks one of the subscriptions or scopes made so far, whether or not it has ended.
+data Request { topic: Topic?, priority: Priority, once: Bool, scope: u16? }
+type Action = emit(Topic) | subscribe(Request) | unsubscribe(u16) | open_scope | end_scope(u16)
+
+// What the handler does in one call.
+data Reaction { actions: List<Action>, is_failure: Bool }
+data Failure {}
+
+type Step = act(Action) | dispatch | dispatch_at_most(u8)
+
+fn pick(choice: u16, count: Int) -> Int? {
+  if count == 0 { none } else { Int(choice) % count }
+}
+
+// The model writes down every listener's turn as soon as an event is emitted.
+data Member { request: Request, scope: Int?, is_live: Bool = true, calls: Int = 0 }
+data Turn { event: Event, member: Int }
+
+data Model {
+  members: List<Member> = [],
+  is_open: List<Bool> = [],
+  turns: Deque<Turn> = Deque(),
+  events_made: Int = 0,
+  log: List<Call> = [],
+}
+
+fn Model.act(edit self, action: Action) {
+  match action {
+    :emit(topic) => {
+      numbers = List.filled_by(@members.size, number => number)
+      for member in numbers.sorted_by(number => -@members[number].request.priority) {
+        @turns.push_back(Turn { event: Event { number: @events_made, topic }, member })
+      }
+
+      @events_made += 1
+    }
+    :subscribe(request) => {
+      scope = if request.scope is some(choice) { pick(choice, @is_open.size) } else { none }
+      if scope is some(number) and not @is_open[number] { return }
+      @members.push(Member { request, scope })
+    }
+    :unsubscribe(choice) => if pick(choice, @members.size) is some(number) {
+      @members[number].is_live = false
+    }
+    :open_scope => @is_open.push(true)
+    :end_scope(choice) => if pick(choice, @is_open.size) is some(number) {
+      @is_open[number] = false
+      for edit member in @members {
+        if member.scope == number { member.is_live = false }
+      }
+    }
+  }
+}
+
+fn Model.is_due(self, turn: Turn) -> Bool {
+  member = @members[turn.member]
+  member.is_live and (member.request.topic is none or member.request.topic == turn.event.topic)
+}
+
+fn Model.dispatch(edit self, limit: Int?, reactions: [Reaction]) -> Text {
+  start = @log.size
+  while @log.size - start != limit and @turns.pop_front() is some(turn) {
+    if not @is_due(turn) { continue }
+    edit member = @members[turn.member]
+    call = Call { listener: turn.member, event: turn.event.number, earlier_calls: member.calls }
+    member.calls += 1
+    if member.request.once { member.is_live = false }
+    @log.push(call)
+
+    reaction = reactions.get(@log.size - 1) else continue
+    for action in reaction.actions { @act(action) }
+    if reaction.is_failure { return "failed" }
+  }
+
+  if @turns.any(turn => @is_due(turn)) { "paused" } else { "finished" }
+}
+
+// What a user of the real package keeps beside the emitter.
+data User {
+  subscriptions: List<Subscription> = [],
+  scopes: List<Scope> = [],
+  events_made: Int = 0,
+  log: List<Call> = [],
+}
+
+type Bus = Emitter<Event, Listener>
+
+fn wants(listener: Listener, event: Event) -> Bool {
+  (listener.topic else event.topic) == event.topic
+}
+
+fn picked<T: Plain>(choice: u16?, items: [T]) -> T? { items[try pick(try choice, items.size)] }
+
+fn User.next_event(edit self, topic: Topic) -> Event {
+  @events_made += 1
+  Event { number: @events_made - 1, topic }
+}
+
+fn User.act(edit self, edit bus: Bus, action: Action) {
+  match action {
+    :emit(topic) => bus.emit(@next_event(topic))
+    :subscribe(Request { topic, priority, once, scope }) => {
+      listener = Listener { number: @subscriptions.size, topic }
+      @subscriptions.push(match picked(scope, @scopes) {
+        some(chosen) => bus.subscribe_in(chosen, listener, priority, once) catch _ { return }
+        none => bus.subscribe(listener, priority, once)
+      })
+    }
+    :unsubscribe(choice) => if picked(choice, @subscriptions) is some(it) { bus.unsubscribe(it) }
+    :open_scope => @scopes.push(bus.open_scope())
+    :end_scope(choice) => if picked(choice, @scopes) is some(scope) { bus.end_scope(scope) }
+  }
+}
+
+fn User.react(edit self, edit context: Context<Event, Listener>, action: Action) {
+  match action {
+    :emit(topic) => context.emit(@next_event(topic))
+    :subscribe(Request { topic, priority, once, scope }) => {
+      listener = Listener { number: @subscriptions.size, topic }
+      @subscriptions.push(match picked(scope, @scopes) {
+        some(chosen) => context.subscribe_in(chosen, listener, priority, once) catch _ { return }
+        none => context.subscribe(listener, priority, once)
+      })
+    }
+    :unsubscribe(choice) => if picked(choice, @subscriptions) is some(it) {
+      context.unsubscribe(it)
+    }
+    :open_scope => @scopes.push(context.open_scope())
+    :end_scope(choice) => if picked(choice, @scopes) is some(scope) { context.end_scope(scope) }
+  }
+}
+
+fn User.handle(
+  edit self,
+  edit listener: Listener,
+  event: Event,
+  edit context: Context<Event, Listener>,
+  reactions: [Reaction],
+) {
+  if context.subscription != @subscriptions[listener.number] { panic("the wrong subscription") }
+  @log.push(Call { listener: listener.number, event: event.number, earlier_calls: listener.calls })
+  listener.calls += 1
+
+  reaction = reactions.get(@log.size - 1) else return
+  for action in reaction.actions { @react(edit context, action) }
+  if reaction.is_failure { fail Failure {} }
+}
+
+fn User.dispatch(edit self, edit bus: Bus, limit: Size?, reactions: [Reaction]) -> Text {
+  {
+    if limit is some(count) {
+      outcome = bus.dispatch_at_most(count, (edit listener, event, edit context) => {
+        @handle(edit listener, event, edit context, reactions)
+      })
+
+      return outcome.name
+    }
+
+    bus.dispatch((edit listener, event, edit context) => {
+      @handle(edit listener, event, edit context, reactions)
+    })
+  } catch Failure(_) {
+    return "failed"
+  }
+
+  "finished"
+}
+
+// Takes the steps in both, and returns how many deliveries that made.
+fn expect_agreement(steps: [Step], reactions: [Reaction]) -> Int {
+  var bus = Bus.new(wants), user = User {}, model = Model {}
+  for step in steps {
+    match step {
+      :act(action) => {
+        user.act(edit bus, action)
+        model.act(action)
+      }
+      :dispatch =>
+        expect user.dispatch(edit bus, none, reactions) == model.dispatch(none, reactions)
+      :dispatch_at_most(limit) => {
+        expect user.dispatch(edit bus, Int(limit), reactions)
+          == model.dispatch(Int(limit), reactions)
+      }
+    }
+
+    expect bus.subscription_count() == model.members.count(member => member.is_live)
+  }
+
+  expect user.log == model.log
+  expect user.subscriptions.map(it => bus.is_subscribed(it)) == model.members.map(it => it.is_live)
+  expect user.scopes.map(scope => bus.is_open(scope)) == model.is_open
+  user.log.size
+}
+
+test "it agrees with the model" (steps: List<Step>, reactions: List<Reaction>) {
+  _ = expect_agreement(steps + [Step.dispatch], reactions)
+}
+
+fn random_request(edit rng: random.Rng) -> Request {
+  Request {
+    topic: [none, some(Topic.red), some(Topic.blue)][rng.below(3)],
+    priority: rng.below(3) - 1,
+    once: rng.below(4) == 0,
+    scope: if rng.below(3) == 0 { u16(rng.below(65_536)) } else { none },
+  }
+}
+
+fn random_action(edit rng: random.Rng) -> Action {
+  match rng.below(12) {
+    0..=3 => :emit(Topic.all[rng.below(2)])
+    4..=7 => :subscribe(random_request(edit rng))
+    8 | 9 => :unsubscribe(u16(rng.below(65_536)))
+    10 => :open_scope
+    else => :end_scope(u16(rng.below(65_536)))
+  }
+}
+
+// Generated lists are short, so this makes busy runs. The larger has more listeners than fit in one
+// of a SortedMap's blocks.
+test "it agrees with the model over a long run" {
+  var rng = random.new(each(0..4))
+  var steps = List.filled(4, Step.act(:open_scope))
+  for _ in 0..each(10, 1200) { steps.push(:act(:subscribe(random_request(edit rng)))) }
+  for _ in 0..100 {
+    steps.push(:act(random_action(edit rng)))
+    steps.push(:dispatch_at_most(u8(rng.below(8))))
+  }
+
+  reactions = List.filled_by(200, _ => Reaction {
+    actions: List.filled_by(rng.below(3), _ => random_action(edit rng)),
+    is_failure: rng.below(20) == 0,
+  })
+
+  expect expect_agreement(steps + List.filled(30, Step.dispatch), reactions) > 200
+}
+
+test "pausing anywhere gives the same sequence as never pausing" (
+  requests: List<Request>,
+  actions: List<Action>,
+  reactions: List<Reaction>,
+  limits: List<u8>,
+) {
+  var bus = Bus.new(wants), user = User {}
+  for request in requests { user.act(edit bus, :subscribe(request)) }
+  for action in actions + [Action.emit(:red), Action.emit(:blue)] { user.act(edit bus, action) }
+
+  var paused_bus = copy bus, paused_user = copy user
+  for limit in limits {
+    _ = paused_user.dispatch(edit paused_bus, Int(limit % 4), reactions)
+  }
+
+  while paused_user.dispatch(edit paused_bus, 1, reactions) != "finished" {}
+  while user.dispatch(edit bus, none, reactions) != "finished" {}
+
+  expect paused_user == user
+}
