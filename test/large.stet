@@ -1,0 +1,75 @@
+// Runs the package at a size where any step that's quadratic would take hours, and logs the times.
+
+import emitter { Emitter }
+
+const size = 1_000_000
+
+type Bus = Emitter<Int, Int>
+
+fn wants_all(_listener: Int, _event: Int) -> Bool { true }
+fn wants_own(listener: Int, event: Int) -> Bool { listener == event }
+
+// Counts the deliveries, and pauses after each one.
+fn drain(edit bus: Bus) -> Int {
+  var calls = 0
+  while bus.dispatch_at_most(1, (edit _listener, _, edit _context) => calls += 1) is :paused {}
+  calls
+}
+
+fn one_shots() -> Bool {
+  var bus = Bus.new(wants_all)
+  for n in 0..size { bus.subscribe(n, priority: n * 7919 % 1000, once: true) }
+  bus.emit(1)
+  bus.emit(2)
+  drain(edit bus) == size and bus.subscription_count() == 0
+}
+
+fn one_scope() -> Bool {
+  var bus = Bus.new(wants_all)
+  scope = bus.open_scope()
+  for n in 0..size { bus.subscribe_in(scope, n) }
+  bus.end_scope(scope) and bus.subscription_count() == 0
+}
+
+fn long_queue() -> Bool {
+  var bus = Bus.new(wants_all)
+  bus.subscribe(0)
+  for n in 0..size { bus.emit(n) }
+  drain(edit bus) == size
+}
+
+fn endless_cascade() -> Bool {
+  var bus = Bus.new(wants_all)
+  for n in 0..10 { bus.subscribe(n) }
+  bus.emit(0)
+  var latest = 0
+  outcome = bus.dispatch_at_most(size, (edit listener, event, edit context) => {
+    latest = event
+    if listener == 0 { context.emit(event + 1) }
+  })
+
+  outcome is :paused and latest == size / 10 - 1
+}
+
+fn choosy_listeners() -> Bool {
+  var bus = Bus.new(wants_own)
+  for n in 0..1000 { bus.subscribe(n) }
+  for n in 0..1000 { bus.emit(n) }
+  var calls = 0
+  bus.dispatch((edit _listener, _, edit _context) => calls += 1)
+  calls == 1000
+}
+
+fn run<E>(name: Str, passes: fn() -> Bool fails E) fails E {
+  start = Clock.monotonic()
+  if not passes() { panic("a large run gave the wrong result") }
+  Console.print("{name}: {(Clock.monotonic() - start).ms()} ms")
+}
+
+fn main() {
+  run("a million one-shot listeners", () => one_shots())
+  run("a million listeners in one scope", () => one_scope())
+  run("a million queued events", () => long_queue())
+  run("a million deliveries of a cascade", () => endless_cascade())
+  run("a thousand events past a thousand listeners", () => choosy_listeners())
+}
