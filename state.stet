@@ -39,6 +39,29 @@ pub type State<Event: Owned, Listener: Owned> {
   queue: Deque<Queued<Event>>,  // An event stays at the front until its round is over.
   last_called: Rank?,  // How far that round has got. A rank stays meaningful if its owner leaves.
 }
+  claim @subscribers.is_valid()
+  claim every entry in @subscribers.entries() { entry.key.1 < @subscriptions_made }
+  claim every scope, _ in @scopes { scope.number < @scopes_made }
+
+  // A scope lists exactly the subscriptions that were made in it and haven't ended.
+  claim every entry in @subscribers.entries() {
+    if entry.value.scope is some(scope) {
+      @scopes.get(scope) is some(members) and members.has(Subscription { rank: entry.key })
+    }
+  }
+
+  claim every scope, members in @scopes {
+    every member in members {
+      @subscribers.get(member.rank) is some(found) and found.scope == scope
+    }
+  }
+
+  // What has ended never comes back.
+  claim every pub method {
+    every subscription: Subscription {
+      if (old self).has_ended(subscription) { @has_ended(subscription) }
+    }
+  }
 
 // One call of a handler. It holds the listener, so that the handler can edit both that and the
 // State.
@@ -83,6 +106,12 @@ pub fn State.subscribe(
 ) -> Subscription {
   require if scope is some(chosen) { @is_open(chosen) }
 
+  claim not (old self).is_subscribed(result) and not (old self).has_ended(result)
+  claim result.priority() == priority and result.number() == old @subscriptions_made
+  claim @subscriptions_made == old @subscriptions_made + 1
+  claim identical(@subscriber(result), some(Subscriber { listener: old listener, once, scope }))
+  claim @keeps_others(old self, result)
+
   // Unlike -priority, this can't overflow.
   rank = (-1 - priority, @subscriptions_made)
   @subscriptions_made += 1
@@ -103,6 +132,10 @@ pub fn State.subscribe_in(
 }
 
 pub fn State.unsubscribe(edit self, subscription: Subscription) -> Bool {
+  claim result == (old self).is_subscribed(subscription)
+  claim not @is_subscribed(subscription) and if result { @has_ended(subscription) }
+  claim @keeps_others(old self, subscription)
+
   subscriber = @subscribers.remove(subscription.rank) else return false
   if subscriber.scope is some(scope) {
     edit members = @scopes.get(scope) else panic("a scope outlasts its members")
@@ -120,8 +153,33 @@ pub fn State.open_scope(edit self) -> Scope {
 }
 
 pub fn State.end_scope(edit self, scope: Scope) -> Bool {
+  claim result == (old self).is_open(scope) and not @is_open(scope)
+  claim every subscription: Subscription {
+    if (old self).subscriber(subscription) is some(found) and found.scope == scope {
+      @has_ended(subscription)
+    } else {
+      identical(@subscriber(subscription), (old self).subscriber(subscription))
+    }
+  }
+
   members = @scopes.swap_remove(scope) else return false
-  for member in members { _ = @subscribers.remove(member.rank) }
+  for member in members {
+    invariant @subscribers.is_valid()
+    invariant every other: Subscription {
+      if members.has(other) and not _rest.has(other) {
+        not @subscribers.has(other.rank)
+      } else {
+        identical(@subscribers.get(other.rank), (old @subscribers).get(other.rank))
+      }
+    }
+
+    invariant every entry in @subscribers.entries() {
+      identical((old @subscribers).get(entry.key), some(entry.value))
+    }
+
+    _ = @subscribers.remove(member.rank)
+  }
+
   true
 }
 
@@ -170,5 +228,27 @@ pub fn State.begin_delivery(edit self, subscription: Subscription) -> Delivery<E
 pub fn State.end_delivery(edit self, take delivery: Delivery<Event, Listener>) {
   if edit @subscribers.get(delivery.subscription.rank) is some(subscriber) {
     subscriber.listener = take delivery.listener
+  }
+}
+
+// The claims above are written in terms of these definitions, which are never compiled.
+
+spec fn Subscription.priority(self) -> Int { -1 - @rank.0 }
+
+// How many subscriptions were made before this one.
+spec fn Subscription.number(self) -> Int { @rank.1 }
+
+spec fn State.subscriber(self, subscription: Subscription) -> Subscriber<Listener>? {
+  @subscribers.get(subscription.rank)
+}
+
+// Whether a subscription is gone, and too old to be given out again.
+pub spec fn State.has_ended(self, subscription: Subscription) -> Bool {
+  subscription.number() < @subscriptions_made and not @is_subscribed(subscription)
+}
+
+spec fn State.keeps_others(self, before: State<Event, Listener>, changed: Subscription) -> Bool {
+  every other: Subscription {
+    other == changed or identical(@subscriber(other), before.subscriber(other))
   }
 }
