@@ -117,6 +117,8 @@ fn Emitter.deliver<Event: Owned, Listener: Owned, E>(
   subscription: Subscription,
   handle: fn(edit Listener, Event, edit Context<Event, Listener>) fails E,
 ) fails E {
+  proved require @state.is_waiting(state.Call { round: @state.round(), subscription })
+
   var delivery = @state.begin_delivery(subscription)
   var context = Context { subscription, state: replace(edit @state, State.new()) }
   handle(edit delivery.listener, delivery.event.value, edit context) catch e {

@@ -38,6 +38,7 @@ pub type State<Event: Owned, Listener: Owned> {
   scopes_made: Int,
   queue: Deque<Queued<Event>>,  // An event stays at the front until its round is over.
   last_called: Rank?,  // How far that round has got. A rank stays meaningful if its owner leaves.
+  history: ProofOnly<History<Event>>,
 }
   claim @subscribers.is_valid()
   claim every entry in @subscribers.entries() { entry.key.1 < @subscriptions_made }
@@ -54,6 +55,40 @@ pub type State<Event: Owned, Listener: Owned> {
     every member in members {
       @subscribers.get(member.rank) is some(found) and found.scope == scope
     }
+  }
+
+  // The queue holds the latest events, in the order that they were emitted.
+  claim @queue.size <= @history.emitted.size
+  claim every i in 0..@queue.size {
+    identical(@queue[i].event.value, @history.emitted[@round() + i])
+  }
+
+  // Calls go by event, then by priority, and then by subscription order. So none is repeated, and
+  // no two listeners can disagree about which of two events came first.
+  claim every later in 0..@history.calls.size {
+    every earlier in 0..later { @history.calls[earlier].precedes(@history.calls[later]) }
+  }
+
+  claim every call in @history.calls { @is_past(call) }
+  claim if @queue.is_empty() { @last_called is none }
+
+  // A one-shot listener is called at most once.
+  claim every later in 0..@history.calls.size {
+    every earlier in 0..later {
+      if @history.calls[earlier].subscription == @history.calls[later].subscription {
+        not @history.one_shots.has(@history.calls[later].subscription)
+      }
+    }
+  }
+
+  claim every call in @history.calls {
+    if @history.one_shots.has(call.subscription) { not @is_subscribed(call.subscription) }
+  }
+
+  claim every call in @history.calls { call.subscription.number() < @subscriptions_made }
+  claim every subscription in @history.one_shots { subscription.number() < @subscriptions_made }
+  claim every entry in @subscribers.entries() {
+    entry.value.once == @history.one_shots.has(Subscription { rank: entry.key })
   }
 
   // What has ended never comes back.
@@ -79,6 +114,7 @@ pub fn State.new() -> State<Event, Listener> {
     scopes_made: 0,
     queue: Deque(),
     last_called: none,
+    history: proof_only(History { emitted: [], one_shots: [], calls: [] }),
   }
 }
 
@@ -111,12 +147,18 @@ pub fn State.subscribe(
   claim @subscriptions_made == old @subscriptions_made + 1
   claim identical(@subscriber(result), some(Subscriber { listener: old listener, once, scope }))
   claim @keeps_others(old self, result)
+  claim once == @history.one_shots.has(result)
 
   // Unlike -priority, this can't overflow.
   rank = (-1 - priority, @subscriptions_made)
   @subscriptions_made += 1
   _ = @subscribers.put(rank, Subscriber { listener, once, scope })
   if scope is some(chosen) { @scopes[chosen].add(Subscription { rank }) }
+  if once {
+    @history =
+      proof_only(History { ..@history, one_shots: @history.one_shots + [Subscription { rank }] })
+  }
+
   Subscription { rank }
 }
 
@@ -184,11 +226,16 @@ pub fn State.end_scope(edit self, scope: Scope) -> Bool {
 }
 
 pub fn State.emit(edit self, take event: Event) {
+  claim identical(@history.emitted, old @history.emitted + [old event])
+
+  @history = proof_only(History { ..@history, emitted: @history.emitted + [event] })
   @queue.push_back(Queued { event: Frozen.of(event), audience: @subscriptions_made })
 }
 
 // Drops the events whose rounds are over, and returns who is due to hear the first that's left.
 pub fn State.advance(edit self, wants: fn(Listener, Event) -> Bool) -> Subscription? {
+  claim if result is some(next) { @is_waiting(Call { round: @round(), subscription: next }) }
+
   while not @queue.is_empty() {
     if @next_in_round(wants) is some(rank) { return Subscription { rank } }
     @queue.pop_front()
@@ -215,12 +262,21 @@ fn State.next_in_round(self, wants: fn(Listener, Event) -> Bool) -> Rank? {
 
 // Starts the delivery that `advance` has just found.
 pub fn State.begin_delivery(edit self, subscription: Subscription) -> Delivery<Event, Listener> {
+  spec call = Call { round: old @round(), subscription }
+
+  proved require @is_waiting(Call { round: @round(), subscription })
+
+  claim @history.calls == old @history.calls + [call]
+  claim result.subscription == subscription and (old self).is_subscribed(subscription)
+  claim identical(result.event.value, @history.emitted[call.round])
+
   @last_called = subscription.rank
   edit subscriber = @subscribers.get(subscription.rank) else panic("advance finds a subscriber")
   listener = subscriber.listener.take() else panic("deliveries don't overlap")
 
   // This comes before the call, so that nothing the handler does can lead to a second one.
   if subscriber.once { _ = @unsubscribe(subscription) }
+  @history = proof_only(History { ..@history, calls: @history.calls + [call] })
   Delivery { subscription, listener, event: @queue[0].event }
 }
 
@@ -232,6 +288,40 @@ pub fn State.end_delivery(edit self, take delivery: Delivery<Event, Listener>) {
 }
 
 // The claims above are written in terms of these definitions, which are never compiled.
+
+// All that has happened to an emitter.
+spec data History<Event: Owned> {
+  emitted: List<Event>,
+  one_shots: List<Subscription>,
+  calls: List<Call>,
+}
+
+// A call of one listener with one event. The round is that event's position in `emitted`.
+pub spec data Call { round: Int, subscription: Subscription }
+
+spec fn Call.precedes(self, other: Call) -> Bool {
+  if @round != other.round { return @round < other.round }
+  (first, second) = (@subscription, other.subscription)
+  if first.priority() != second.priority() { return first.priority() > second.priority() }
+  first.number() < second.number()
+}
+
+// The round of the event at the front of the queue.
+pub spec fn State.round(self) -> Int { @history.emitted.size - @queue.size }
+
+// Whether a call's turn has gone by.
+spec fn State.is_past(self, call: Call) -> Bool {
+  if call.round != @round() { return call.round < @round() }
+  @last_called is some(rank) and call.subscription.rank <= rank
+}
+
+// Whether a call's turn is still to come, and its listener has been subscribed since the emission.
+pub spec fn State.is_waiting(self, call: Call) -> Bool {
+  not @is_past(call)
+    and call.round < @history.emitted.size
+    and @is_subscribed(call.subscription)
+    and call.subscription.number() < @queue[call.round - @round()].audience
+}
 
 spec fn Subscription.priority(self) -> Int { -1 - @rank.0 }
 
