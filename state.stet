@@ -91,6 +91,15 @@ pub type State<Event: Owned, Listener: Owned> {
     entry.value.once == @history.one_shots.has(Subscription { rank: entry.key })
   }
 
+  // Only an emission adds turns, and only a delivery, the end of a round or the end of a
+  // subscription takes any away.
+  claim every i in 0..@queue.size { @queue[i].audience <= @subscriptions_made }
+  claim every pub method except [emit, advance, begin_delivery] {
+    every call: Call {
+      @is_waiting(call) == ((old self).is_waiting(call) and @is_subscribed(call.subscription))
+    }
+  }
+
   // What has ended never comes back.
   claim every pub method {
     every subscription: Subscription {
@@ -227,6 +236,16 @@ pub fn State.end_scope(edit self, scope: Scope) -> Bool {
 
 pub fn State.emit(edit self, take event: Event) {
   claim identical(@history.emitted, old @history.emitted + [old event])
+  claim identical(@subscribers, old @subscribers)
+
+  // Everyone who's subscribed now gets a turn.
+  claim every call: Call {
+    if call.round == old @history.emitted.size {
+      @is_waiting(call) == @is_subscribed(call.subscription)
+    } else {
+      @is_waiting(call) == (old self).is_waiting(call)
+    }
+  }
 
   @history = proof_only(History { ..@history, emitted: @history.emitted + [event] })
   @queue.push_back(Queued { event: Frozen.of(event), audience: @subscriptions_made })
@@ -234,9 +253,21 @@ pub fn State.emit(edit self, take event: Event) {
 
 // Drops the events whose rounds are over, and returns who is due to hear the first that's left.
 pub fn State.advance(edit self, wants: fn(Listener, Event) -> Bool) -> Subscription? {
-  claim if result is some(next) { @is_waiting(Call { round: @round(), subscription: next }) }
+  // No delivery is lost or made up, and the one that's found is the first.
+  claim every call: Call { @is_due(call, wants) == (old self).is_due(call, wants) }
+  claim if result is some(subscription) {
+    next = Call { round: @round(), subscription }
+    @is_due(next, wants) and every call: Call { not (@is_due(call, wants) and call.precedes(next)) }
+  }
+
+  claim (result is none) == @queue.is_empty()
+  claim identical(@subscribers, old @subscribers)
+  claim terminates
 
   while not @queue.is_empty() {
+    decreases @queue.size
+    invariant every call: Call { @is_due(call, wants) == (old self).is_due(call, wants) }
+
     if @next_in_round(wants) is some(rank) { return Subscription { rank } }
     @queue.pop_front()
     @last_called = none
@@ -246,6 +277,16 @@ pub fn State.advance(edit self, wants: fn(Listener, Event) -> Bool) -> Subscript
 }
 
 fn State.next_in_round(self, wants: fn(Listener, Event) -> Bool) -> Rank? {
+  claim if result is some(rank) {
+    @is_due(Call { round: @round(), subscription: Subscription { rank } }, wants)
+  }
+
+  claim every subscription: Subscription {
+    if @is_due(Call { round: @round(), subscription }, wants) {
+      result is some(rank) and rank <= subscription.rank
+    }
+  }
+
   queued = try @queue.first()
   everyone = @subscribers.iter()
   waiting = if @last_called is some(rank) { everyone.greater_than(rank) } else { everyone }
@@ -269,6 +310,15 @@ pub fn State.begin_delivery(edit self, subscription: Subscription) -> Delivery<E
   claim @history.calls == old @history.calls + [call]
   claim result.subscription == subscription and (old self).is_subscribed(subscription)
   claim identical(result.event.value, @history.emitted[call.round])
+  claim identical(some(result.listener), (old self).subscriber(subscription)?.listener)
+  claim @is_subscribed(subscription) == not @history.one_shots.has(subscription)
+  claim @keeps_others(old self, subscription)
+  claim every other: Call {
+    @is_waiting(other)
+      == ((old self).is_waiting(other)
+        and call.precedes(other)
+        and @is_subscribed(other.subscription))
+  }
 
   @last_called = subscription.rank
   edit subscriber = @subscribers.get(subscription.rank) else panic("advance finds a subscriber")
@@ -282,6 +332,15 @@ pub fn State.begin_delivery(edit self, subscription: Subscription) -> Delivery<E
 
 // Puts the listener back, unless its subscription has ended.
 pub fn State.end_delivery(edit self, take delivery: Delivery<Event, Listener>) {
+  spec subscription = old delivery.subscription
+
+  claim @is_subscribed(subscription) == (old self).is_subscribed(subscription)
+  claim if @subscriber(subscription) is some(found) {
+    identical(found.listener, some(old delivery.listener))
+  }
+
+  claim @keeps_others(old self, subscription)
+
   if edit @subscribers.get(delivery.subscription.rank) is some(subscriber) {
     subscriber.listener = take delivery.listener
   }
@@ -321,6 +380,14 @@ pub spec fn State.is_waiting(self, call: Call) -> Bool {
     and call.round < @history.emitted.size
     and @is_subscribed(call.subscription)
     and call.subscription.number() < @queue[call.round - @round()].audience
+}
+
+// Whether a call is waiting, and its listener wants the event.
+spec fn State.is_due(self, call: Call, wants: fn(Listener, Event) -> Bool) -> Bool {
+  @is_waiting(call)
+    and @subscriber(call.subscription) is some(found)
+    and found.listener is some(listener)
+    and wants(listener, @queue[call.round - @round()].event.value)
 }
 
 spec fn Subscription.priority(self) -> Int { -1 - @rank.0 }
