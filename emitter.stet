@@ -3,6 +3,8 @@
 
 pub module
 
+must only panic explicitly
+
 import ./state { Delivery, State }
 
 pub type Subscription = state.Subscription
@@ -16,6 +18,8 @@ pub type Emitter<Event: Owned, Listener: Owned> {
   wants: fn(Listener, Event) -> Bool,
   state: State<Event, Listener>,
 }
+  // Every listener is back in its place after a delivery, even one that failed.
+  claim every subscription: Subscription { not @state.has_lent(subscription) }
 
 // What a handler may do to the emitter that's calling it. It has no `dispatch`, so rounds can't
 // nest, and it's unique, so a handler can't keep a copy and rewind to it.
@@ -23,6 +27,9 @@ pub unique type Context<Event: Owned, Listener: Owned> {
   pub readonly subscription: Subscription,  // The subscription of the listener that's being called.
   state: State<Event, Listener>,
 }
+  claim every other: Subscription {
+    if @state.has_lent(other) { other == @subscription }
+  }
 
 // Returns an emitter with no listeners. A listener gets only the events for which `wants` is true,
 // and it's asked when that listener's turn comes.
@@ -94,6 +101,8 @@ pub fn Emitter.dispatch<Event: Owned, Listener: Owned, E>(
   edit self,
   handle: fn(edit Listener, Event, edit Context<Event, Listener>) fails E,
 ) fails E {
+  claim if succeeds { @queued_count() == 0 }
+
   while @state.advance(@wants) is some(subscription) { @deliver(subscription, handle) }
 }
 
@@ -104,6 +113,10 @@ pub fn Emitter.dispatch_at_most<Event: Owned, Listener: Owned, E>(
   limit: Size,
   handle: fn(edit Listener, Event, edit Context<Event, Listener>) fails E,
 ) -> Outcome fails E {
+  claim Emitter.deliver.calls.size <= limit
+  claim if succeeds and result is :paused { Emitter.deliver.calls.size == limit }
+  claim if succeeds { (result is :finished) == (@queued_count() == 0) }
+
   for _ in 0..limit {
     subscription = @state.advance(@wants) else return :finished
     @deliver(subscription, handle)
@@ -135,6 +148,8 @@ fn Emitter.take_back(
   take context: Context<Event, Listener>,
   take delivery: Delivery<Event, Listener>,
 ) {
+  proved require context.subscription == delivery.subscription
+
   @state = take context.state
   @state.end_delivery(delivery)
 }

@@ -100,7 +100,25 @@ pub type State<Event: Owned, Listener: Owned> {
     }
   }
 
+  // The history is never rewritten, and a subscription never changes its scope.
+  claim every pub method except [begin_delivery] { @history.calls == old @history.calls }
+  claim every pub method except [emit] { identical(@history.emitted, old @history.emitted) }
+  claim every pub method {
+    every subscription: Subscription {
+      if @subscriber(subscription) is some(now)
+          and (old self).subscriber(subscription) is some(before) {
+        now.scope == before.scope and now.once == before.once
+      }
+    }
+  }
+
   // What has ended never comes back.
+  claim every pub method {
+    every scope: Scope {
+      if (old self).has_scope_ended(scope) { @has_scope_ended(scope) }
+    }
+  }
+
   claim every pub method {
     every subscription: Subscription {
       if (old self).has_ended(subscription) { @has_ended(subscription) }
@@ -178,6 +196,14 @@ pub fn State.subscribe_in(
   priority: Int,
   once: Bool,
 ) -> Subscription fails ScopeEnded {
+  claim fails == not (old self).is_open(scope)
+  claim if fails {
+    identical(self, old self)
+  } else {
+    result.priority() == priority
+      and identical(@subscriber(result), some(Subscriber { listener: old listener, once, scope }))
+  }
+
   if not @is_open(scope) { fail ScopeEnded {} }
   @subscribe(listener, priority, once, scope)
 }
@@ -197,6 +223,11 @@ pub fn State.unsubscribe(edit self, subscription: Subscription) -> Bool {
 }
 
 pub fn State.open_scope(edit self) -> Scope {
+  claim @is_open(result)
+    and not (old self).is_open(result)
+    and not (old self).has_scope_ended(result)
+  claim identical(@subscribers, old @subscribers)
+
   scope = Scope { number: @scopes_made }
   @scopes_made += 1
   @scopes[scope] = Set()
@@ -204,7 +235,7 @@ pub fn State.open_scope(edit self) -> Scope {
 }
 
 pub fn State.end_scope(edit self, scope: Scope) -> Bool {
-  claim result == (old self).is_open(scope) and not @is_open(scope)
+  claim result == (old self).is_open(scope) and if result { @has_scope_ended(scope) }
   claim every subscription: Subscription {
     if (old self).subscriber(subscription) is some(found) and found.scope == scope {
       @has_ended(subscription)
@@ -327,7 +358,8 @@ pub fn State.begin_delivery(edit self, subscription: Subscription) -> Delivery<E
   // This comes before the call, so that nothing the handler does can lead to a second one.
   if subscriber.once { _ = @unsubscribe(subscription) }
   @history = proof_only(History { ..@history, calls: @history.calls + [call] })
-  Delivery { subscription, listener, event: @queue[0].event }
+  queued = @queue.first() else panic("advance finds an event")
+  Delivery { subscription, listener, event: queued.event }
 }
 
 // Puts the listener back, unless its subscription has ended.
@@ -402,6 +434,15 @@ spec fn State.subscriber(self, subscription: Subscription) -> Subscriber<Listene
 // Whether a subscription is gone, and too old to be given out again.
 pub spec fn State.has_ended(self, subscription: Subscription) -> Bool {
   subscription.number() < @subscriptions_made and not @is_subscribed(subscription)
+}
+
+spec fn State.has_scope_ended(self, scope: Scope) -> Bool {
+  scope.number < @scopes_made and not @is_open(scope)
+}
+
+// Whether a subscription's listener is away in a Delivery.
+pub spec fn State.has_lent(self, subscription: Subscription) -> Bool {
+  @subscriber(subscription) is some(found) and found.listener is none
 }
 
 spec fn State.keeps_others(self, before: State<Event, Listener>, changed: Subscription) -> Bool {
