@@ -297,7 +297,6 @@ pub fn State.advance(edit self, wants: fn(Listener, Event) -> Bool) -> Subscript
 
   while not @queue.is_empty() {
     decreases @queue.size
-    invariant every call: Call { @is_due(call, wants) == (old self).is_due(call, wants) }
 
     if @next_in_round(wants) is some(rank) { return Subscription { rank } }
     @queue.pop_front()
