@@ -291,6 +291,11 @@ pub fn State.advance(edit self, wants: fn(Listener, Event) -> Bool) -> Subscript
     @is_due(next, wants) and every call: Call { not (@is_due(call, wants) and call.precedes(next)) }
   }
 
+  // A turn that's still to come is kept even if it isn't wanted now, since its listener may change.
+  claim every call: Call {
+    if call.round >= @round() { @is_waiting(call) == (old self).is_waiting(call) }
+  }
+
   claim (result is none) == @queue.is_empty()
   claim identical(@subscribers, old @subscribers)
   claim terminates
