@@ -290,3 +290,16 @@ test "a failure passes through a dispatch with a limit" {
 
   expect heard(edit bus) == "a2"
 }
+
+unique type Parcel { grams: Int }
+unique type Scale { total: Int }
+
+fn weighs(_scale: Scale, _parcel: Parcel) -> Bool { true }
+
+test "events and listeners don't have to be copyable" {
+  var bus = Emitter<Parcel, Scale>.new(weighs)
+  scale = bus.subscribe(Scale { total: 0 })
+  for grams in [3, 4] { bus.emit(Parcel { grams }) }
+  bus.dispatch((edit listener, parcel, edit _context) => listener.total += parcel.grams)
+  expect bus.listener(scale)?.total == 7
+}
