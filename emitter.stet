@@ -18,7 +18,7 @@ pub type Emitter<Event: Owned, Listener: Owned> {
   wants: fn(Listener, Event) -> Bool,
   state: State<Event, Listener>,
 }
-  // Every listener is back in its place after a delivery, even one that failed.
+  // Between deliveries, every subscription has its listener.
   claim every subscription: Subscription { not @state.has_lent(subscription) }
 
 // What a handler may do to the emitter that's calling it. It has no `dispatch`, so rounds can't
