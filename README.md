@@ -68,7 +68,7 @@ A handler can make those calls on its `Context`, where `context.subscription` is
 - A one-shot subscription ends just before its listener is called. An event that it doesn't want doesn't use it up.
 - If a handler fails, so does the dispatch. That delivery counts and what it did stays done, and the next dispatch starts with the one after it.
 - An emitter is a plain value, so you can copy it as a snapshot if its events and listeners can be copied.
-- A `Subscription` or a `Scope` belongs to the emitter that made it. Another emitter may mistake it for one of its own.
+- A `Subscription` or a `Scope` can be compared with `==`, and be the key of a Map or a Set. It belongs to the emitter that made it, and another emitter may mistake it for one of its own.
 
 ## Costs
 Each event asks `wants` of every listener, so a round takes time in proportion to the number of listeners. Subscriptions are kept in a sorted map, so adding, ending or calling one takes a lookup or a few, and no scan. In test/large.stet, a listener that declines costs about 1 ns and a delivery under 0.1 µs. A million one-shot listeners are subscribed and called in just over a second.

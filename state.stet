@@ -6,12 +6,16 @@ import sorted { SortedMap }
 // to that emitter, so don't use it with another.
 pub type Subscription { rank: Rank }
 
+pub Subscription is Equal
+
 // A subscription's place in every round, lowest first. It's made of the priority, reversed, and the
 // number of subscriptions that were made before this one.
 type Rank = (Int, Int)
 
 // Identifies a group of subscriptions that end together. Use it only with the emitter that made it.
 pub type Scope { number: Int }
+
+pub Scope is Equal
 
 // A listener couldn't be subscribed, because its scope had already ended.
 pub data ScopeEnded {}

@@ -1,3 +1,8 @@
+// Examples of the public interface. test/importer.sh also runs this folder's tests from another
+// project, since some code that compiles inside the package doesn't for its users.
+
+import emitter { Context, Emitter, Scope, ScopeEnded, Subscription }
+
 // In these tests an event is a number, and a listener is a name with the events that it wants.
 data Named { name: Text, only: Int? = none }
 
@@ -205,6 +210,17 @@ test "a scope that has ended takes no more subscriptions, even once another has 
   _ = bus.open_scope()
   expect bus.subscribe_in(ended, named("a")) fails ScopeEnded {}
   expect bus.subscription_count() == 0
+}
+
+test "subscriptions and scopes can be compared, and used as keys" {
+  var bus = Bus.new(wants)
+  (level, menu) = (bus.open_scope(), bus.open_scope())
+  (first, second) = (bus.subscribe_in(level, named("a")), bus.subscribe_in(menu, named("a")))
+  expect level != menu and first != second
+
+  members = Map<Scope, Subscription>.of_pairs([(level, first), (menu, second)])
+  expect members.get(level) == first and members.get(menu) == second
+  expect Set.of([first, second, first]).size == 2
 }
 
 // Makes up to `limit` deliveries of a cascade that never ends, since "a" emits the next number.
