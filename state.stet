@@ -116,6 +116,13 @@ pub type State<Event: Owned, Listener: Owned> {
     }
   }
 
+  // No call opens or ends a scope, or changes the queue, unless that's its job.
+  claim every pub method except [open_scope, end_scope] {
+    every scope: Scope { @is_open(scope) == (old self).is_open(scope) }
+  }
+
+  claim every pub method except [emit, advance] { identical(@queue, old @queue) }
+
   // What has ended never comes back.
   claim every pub method {
     every scope: Scope {
@@ -138,6 +145,11 @@ pub data Delivery<Event: Owned, Listener: Owned> {
 }
 
 pub fn State.new() -> State<Event, Listener> {
+  claim every subscription: Subscription { not result.is_subscribed(subscription) }
+  claim every scope: Scope { not result.is_open(scope) }
+  claim result.queue.is_empty() and result.history.emitted.is_empty()
+  claim result.history.calls.is_empty()
+
   State {
     subscribers: SortedMap.new(),
     subscriptions_made: 0,
@@ -149,17 +161,37 @@ pub fn State.new() -> State<Event, Listener> {
   }
 }
 
-pub fn State.queued_count(self) -> Size { @queue.size }
+// Other claims call the next five functions, so without claims of their own, a slip in one would
+// change what those mean.
 
-pub fn State.subscription_count(self) -> Size { @subscribers.size }
+pub fn State.queued_count(self) -> Size {
+  claim result == @history.emitted.size - @round()
+
+  @queue.size
+}
+
+pub fn State.subscription_count(self) -> Size {
+  claim result == @subscribers.entries().size
+
+  proof @subscribers.size_counts_entries()
+  @subscribers.size
+}
 
 pub fn State.is_subscribed(self, subscription: Subscription) -> Bool {
+  claim result == (@subscriber(subscription) is not none)
+
   @subscribers.has(subscription.rank)
 }
 
-pub fn State.is_open(self, scope: Scope) -> Bool { @scopes.has(scope) }
+pub fn State.is_open(self, scope: Scope) -> Bool {
+  claim result == (@scopes.get(scope) is not none)
+
+  @scopes.has(scope)
+}
 
 pub fn State.listener(self, subscription: Subscription) -> read Listener? {
+  claim identical(result, @subscriber(subscription)?.listener)
+
   subscriber = try @subscribers.get(subscription.rank)
   try subscriber.listener
 }
@@ -173,11 +205,8 @@ pub fn State.subscribe(
 ) -> Subscription {
   require if scope is some(chosen) { @is_open(chosen) }
 
-  claim not (old self).is_subscribed(result) and not (old self).has_ended(result)
-  claim result.priority() == priority and result.number() == old @subscriptions_made
-  claim @subscriptions_made == old @subscriptions_made + 1
+  claim @adds_only(old self, result) and (old self).goes_last_among(priority, result)
   claim identical(@subscriber(result), some(Subscriber { listener: old listener, once, scope }))
-  claim @keeps_others(old self, result)
   claim once == @history.one_shots.has(result)
 
   // Unlike -priority, this can't overflow.
@@ -201,10 +230,10 @@ pub fn State.subscribe_in(
   once: Bool,
 ) -> Subscription fails ScopeEnded {
   claim fails == not (old self).is_open(scope)
-  claim if fails {
-    identical(self, old self)
-  } else {
-    result.priority() == priority
+  claim if fails { identical(self, old self) }
+  claim if succeeds {
+    @adds_only(old self, result)
+      and (old self).goes_last_among(priority, result)
       and identical(@subscriber(result), some(Subscriber { listener: old listener, once, scope }))
   }
 
@@ -230,6 +259,7 @@ pub fn State.open_scope(edit self) -> Scope {
   claim @is_open(result)
     and not (old self).is_open(result)
     and not (old self).has_scope_ended(result)
+  claim @keeps_other_scopes(old self, result)
   claim identical(@subscribers, old @subscribers)
 
   scope = Scope { number: @scopes_made }
@@ -240,6 +270,7 @@ pub fn State.open_scope(edit self) -> Scope {
 
 pub fn State.end_scope(edit self, scope: Scope) -> Bool {
   claim result == (old self).is_open(scope) and if result { @has_scope_ended(scope) }
+  claim not @is_open(scope) and @keeps_other_scopes(old self, scope)
   claim every subscription: Subscription {
     if (old self).subscriber(subscription) is some(found) and found.scope == scope {
       @has_ended(subscription)
@@ -271,6 +302,7 @@ pub fn State.end_scope(edit self, scope: Scope) -> Bool {
 
 pub fn State.emit(edit self, take event: Event) {
   claim identical(@history.emitted, old @history.emitted + [old event])
+  claim @queue.size == old @queue.size + 1
   claim identical(@subscribers, old @subscribers)
 
   // Everyone who's subscribed now gets a turn.
@@ -400,9 +432,12 @@ pub spec data Call { round: Int, subscription: Subscription }
 
 spec fn Call.precedes(self, other: Call) -> Bool {
   if @round != other.round { return @round < other.round }
-  (first, second) = (@subscription, other.subscription)
-  if first.priority() != second.priority() { return first.priority() > second.priority() }
-  first.number() < second.number()
+  @subscription.precedes(other.subscription)
+}
+
+spec fn Subscription.precedes(self, other: Subscription) -> Bool {
+  if @priority() != other.priority() { return @priority() > other.priority() }
+  @number() < other.number()
 }
 
 // The round of the event at the front of the queue.
@@ -456,5 +491,27 @@ pub spec fn State.has_lent(self, subscription: Subscription) -> Bool {
 spec fn State.keeps_others(self, before: State<Event, Listener>, changed: Subscription) -> Bool {
   every other: Subscription {
     other == changed or identical(@subscriber(other), before.subscriber(other))
+  }
+}
+
+spec fn State.keeps_other_scopes(self, before: State<Event, Listener>, changed: Scope) -> Bool {
+  every other: Scope { other == changed or @is_open(other) == before.is_open(other) }
+}
+
+// Whether one subscription was added, which was never given out before, and the rest were left
+// alone.
+spec fn State.adds_only(self, before: State<Event, Listener>, added: Subscription) -> Bool {
+  not before.is_subscribed(added)
+    and not before.has_ended(added)
+    and added.number() == before.subscriptions_made
+    and @subscriptions_made == before.subscriptions_made + 1
+    and @keeps_others(before, added)
+}
+
+// Whether a new subscription has this priority, and goes after all those that have it or a higher
+// one, and before the rest.
+spec fn State.goes_last_among(self, priority: Int, added: Subscription) -> Bool {
+  added.priority() == priority and every other: Subscription {
+    if @is_subscribed(other) { other.precedes(added) == (other.priority() >= priority) }
   }
 }
