@@ -20,6 +20,20 @@ pub type Emitter<Event: Owned, Listener: Owned> {
 }
   // Between deliveries, every subscription has its listener.
   claim every subscription: Subscription { not @state.has_lent(subscription) }
+  claim every pub method { identical(@wants, old @wants) }
+
+  // Each call keeps what the State's methods do. proved.stet has the claims for a dispatch.
+  claim every pub method except [dispatch, dispatch_at_most] {
+    @state.revives_nothing(old @state) and @state.keeps_calls(old @state)
+  }
+
+  claim every pub method except [emit, dispatch, dispatch_at_most] {
+    @state.keeps_events(old @state) and @state.keeps_turns(old @state)
+  }
+
+  claim every pub method except [open_scope, end_scope, dispatch, dispatch_at_most] {
+    @state.keeps_scopes(old @state)
+  }
 
 // What a handler may do to the emitter that's calling it. It has no `dispatch`, so rounds can't
 // nest, and it's unique, so a handler can't keep a copy and rewind to it.
@@ -31,9 +45,23 @@ pub unique type Context<Event: Owned, Listener: Owned> {
     if @state.has_lent(other) { other == @subscription }
   }
 
+  claim every pub method { @subscription == old @subscription }
+
+  // Each call keeps what the State's methods do.
+  claim every pub method {
+    @state.revives_nothing(old @state) and @state.keeps_calls(old @state)
+  }
+  claim every pub method except [emit] {
+    @state.keeps_events(old @state) and @state.keeps_turns(old @state)
+  }
+
+  claim every pub method except [open_scope, end_scope] { @state.keeps_scopes(old @state) }
+
 // Returns an emitter with no listeners. A listener gets only the events for which `wants` is true,
 // and it's asked when that listener's turn comes.
 pub fn Emitter.new(take wants: fn(Listener, Event) -> Bool) -> Emitter<Event, Listener> {
+  claim identical(result.wants, wants) and result.state.is_new()
+
   Emitter { wants, state: State.new() }
 }
 
@@ -46,30 +74,46 @@ pub fn Emitter.subscribe(
   priority: Int = 0,
   once: Bool = false,
 ) -> ignorable Subscription {
+  claim @state.is_after_subscribe(old @state, listener, priority, once, none, result)
+
   @state.subscribe(listener, priority, once, scope: none)
 }
 
 // Ends a subscription at once, so its listener doesn't get even the events that are already queued.
 // Returns false if it had already ended.
 pub fn Emitter.unsubscribe(edit self, subscription: Subscription) -> ignorable Bool {
+  claim @state.is_after_unsubscribe(old @state, subscription, result)
+
   @state.unsubscribe(subscription)
 }
 
 pub fn Emitter.is_subscribed(self, subscription: Subscription) -> Bool {
+  claim result == @state.is_subscribed(subscription)
+
   @state.is_subscribed(subscription)
 }
 
 // Returns how many subscriptions haven't ended.
-pub fn Emitter.subscription_count(self) -> Size { @state.subscription_count() }
+pub fn Emitter.subscription_count(self) -> Size {
+  claim result == @state.subscription_count()
+
+  @state.subscription_count()
+}
 
 // Returns a subscription's listener, with any edits that handlers have made to it, or none if the
 // subscription has ended.
 pub fn Emitter.listener(self, subscription: Subscription) -> read Listener? {
+  claim identical(result, @state.listener(subscription))
+
   @state.listener(subscription)
 }
 
 // Starts a group of subscriptions that can be ended together. It takes memory until it's ended.
-pub fn Emitter.open_scope(edit self) -> Scope { @state.open_scope() }
+pub fn Emitter.open_scope(edit self) -> Scope {
+  claim @state.is_after_open_scope(old @state, result)
+
+  @state.open_scope()
+}
 
 // Works as `subscribe` does, but the subscription also ends when the scope does. If the scope has
 // already ended, it fails and changes nothing.
@@ -80,19 +124,42 @@ pub fn Emitter.subscribe_in(
   priority: Int = 0,
   once: Bool = false,
 ) -> ignorable Subscription fails ScopeEnded {
+  claim fails == not (old @state).is_open(scope)
+  claim if fails {
+    identical(@state, old @state)
+  } else {
+    @state.is_after_subscribe(old @state, listener, priority, once, scope, result)
+  }
+
   @state.subscribe_in(scope, listener, priority, once)
 }
 
 // Ends a scope and all of its subscriptions at once. Returns false if it had already ended.
-pub fn Emitter.end_scope(edit self, scope: Scope) -> ignorable Bool { @state.end_scope(scope) }
+pub fn Emitter.end_scope(edit self, scope: Scope) -> ignorable Bool {
+  claim @state.is_after_end_scope(old @state, scope, result)
 
-pub fn Emitter.is_open(self, scope: Scope) -> Bool { @state.is_open(scope) }
+  @state.end_scope(scope)
+}
+
+pub fn Emitter.is_open(self, scope: Scope) -> Bool {
+  claim result == @state.is_open(scope)
+
+  @state.is_open(scope)
+}
 
 // Adds an event to the queue. Nobody hears it until a dispatch.
-pub fn Emitter.emit(edit self, take event: Event) { @state.emit(event) }
+pub fn Emitter.emit(edit self, take event: Event) {
+  claim @state.is_after_emit(old @state, event)
+
+  @state.emit(event)
+}
 
 // Returns how many events are queued, including one that's partway through its round.
-pub fn Emitter.queued_count(self) -> Size { @state.queued_count() }
+pub fn Emitter.queued_count(self) -> Size {
+  claim result == @state.queued_count()
+
+  @state.queued_count()
+}
 
 // Calls `handle` for each event and each listener that wants it, until the queue is empty. If
 // `handle` fails, so does this. That delivery still counts and what it did stays done, so the next
@@ -155,7 +222,11 @@ fn Emitter.take_back(
 }
 
 // Adds an event to the back of the queue, so it waits for the rounds of all earlier ones.
-pub fn Context.emit(edit self, take event: Event) { @state.emit(event) }
+pub fn Context.emit(edit self, take event: Event) {
+  claim @state.is_after_emit(old @state, event)
+
+  @state.emit(event)
+}
 
 // The rest work as the Emitter's methods do, and take effect at once.
 
@@ -165,18 +236,28 @@ pub fn Context.subscribe(
   priority: Int = 0,
   once: Bool = false,
 ) -> ignorable Subscription {
+  claim @state.is_after_subscribe(old @state, listener, priority, once, none, result)
+
   @state.subscribe(listener, priority, once, scope: none)
 }
 
 pub fn Context.unsubscribe(edit self, subscription: Subscription) -> ignorable Bool {
+  claim @state.is_after_unsubscribe(old @state, subscription, result)
+
   @state.unsubscribe(subscription)
 }
 
 pub fn Context.is_subscribed(self, subscription: Subscription) -> Bool {
+  claim result == @state.is_subscribed(subscription)
+
   @state.is_subscribed(subscription)
 }
 
-pub fn Context.open_scope(edit self) -> Scope { @state.open_scope() }
+pub fn Context.open_scope(edit self) -> Scope {
+  claim @state.is_after_open_scope(old @state, result)
+
+  @state.open_scope()
+}
 
 pub fn Context.subscribe_in(
   edit self,
@@ -185,9 +266,24 @@ pub fn Context.subscribe_in(
   priority: Int = 0,
   once: Bool = false,
 ) -> ignorable Subscription fails ScopeEnded {
+  claim fails == not (old @state).is_open(scope)
+  claim if fails {
+    identical(@state, old @state)
+  } else {
+    @state.is_after_subscribe(old @state, listener, priority, once, scope, result)
+  }
+
   @state.subscribe_in(scope, listener, priority, once)
 }
 
-pub fn Context.end_scope(edit self, scope: Scope) -> ignorable Bool { @state.end_scope(scope) }
+pub fn Context.end_scope(edit self, scope: Scope) -> ignorable Bool {
+  claim @state.is_after_end_scope(old @state, scope, result)
 
-pub fn Context.is_open(self, scope: Scope) -> Bool { @state.is_open(scope) }
+  @state.end_scope(scope)
+}
+
+pub fn Context.is_open(self, scope: Scope) -> Bool {
+  claim result == @state.is_open(scope)
+
+  @state.is_open(scope)
+}

@@ -1,4 +1,7 @@
 // An emitter's subscriptions and queue, and the rule for which delivery comes next.
+//
+// What a method promises is written once, in an `is_after_` function below it, since the public
+// calls in emitter.stet claim the same.
 
 import sorted { SortedMap }
 
@@ -98,43 +101,16 @@ pub type State<Event: Owned, Listener: Owned> {
   // Only an emission adds turns, and only a delivery, the end of a round or the end of a
   // subscription takes any away.
   claim every i in 0..@queue.size { @queue[i].audience <= @subscriptions_made }
-  claim every pub method except [emit, advance, begin_delivery] {
-    every call: Call {
-      @is_waiting(call) == ((old self).is_waiting(call) and @is_subscribed(call.subscription))
-    }
-  }
+  claim every pub method except [emit, advance, begin_delivery] { @keeps_turns(old self) }
 
-  // The history is never rewritten, and a subscription never changes its scope.
-  claim every pub method except [begin_delivery] { @history.calls == old @history.calls }
+  // No call rewrites the history, changes the queue, or opens or ends a scope, unless that's its
+  // job.
+  claim every pub method except [begin_delivery] { @keeps_calls(old self) }
   claim every pub method except [emit] { identical(@history.emitted, old @history.emitted) }
-  claim every pub method {
-    every subscription: Subscription {
-      if @subscriber(subscription) is some(now)
-          and (old self).subscriber(subscription) is some(before) {
-        now.scope == before.scope and now.once == before.once
-      }
-    }
-  }
+  claim every pub method except [emit, advance] { @keeps_events(old self) }
+  claim every pub method except [open_scope, end_scope] { @keeps_scopes(old self) }
 
-  // No call opens or ends a scope, or changes the queue, unless that's its job.
-  claim every pub method except [open_scope, end_scope] {
-    every scope: Scope { @is_open(scope) == (old self).is_open(scope) }
-  }
-
-  claim every pub method except [emit, advance] { identical(@queue, old @queue) }
-
-  // What has ended never comes back.
-  claim every pub method {
-    every scope: Scope {
-      if (old self).has_scope_ended(scope) { @has_scope_ended(scope) }
-    }
-  }
-
-  claim every pub method {
-    every subscription: Subscription {
-      if (old self).has_ended(subscription) { @has_ended(subscription) }
-    }
-  }
+  claim every pub method { @revives_nothing(old self) }
 
 // One call of a handler. It holds the listener, so that the handler can edit both that and the
 // State.
@@ -145,10 +121,7 @@ pub data Delivery<Event: Owned, Listener: Owned> {
 }
 
 pub fn State.new() -> State<Event, Listener> {
-  claim every subscription: Subscription { not result.is_subscribed(subscription) }
-  claim every scope: Scope { not result.is_open(scope) }
-  claim result.queue.is_empty() and result.history.emitted.is_empty()
-  claim result.history.calls.is_empty()
+  claim result.is_new()
 
   State {
     subscribers: SortedMap.new(),
@@ -159,6 +132,14 @@ pub fn State.new() -> State<Event, Listener> {
     last_called: none,
     history: proof_only(History { emitted: [], one_shots: [], calls: [] }),
   }
+}
+
+pub spec fn State.is_new(self) -> Bool {
+  (every subscription: Subscription { not @is_subscribed(subscription) })
+    and (every scope: Scope { not @is_open(scope) })
+    and @queue.is_empty()
+    and @history.emitted.is_empty()
+    and @history.calls.is_empty()
 }
 
 // Other claims call the next five functions, so without claims of their own, a slip in one would
@@ -205,9 +186,7 @@ pub fn State.subscribe(
 ) -> Subscription {
   require if scope is some(chosen) { @is_open(chosen) }
 
-  claim @adds_only(old self, result) and (old self).goes_last_among(priority, result)
-  claim identical(@subscriber(result), some(Subscriber { listener: old listener, once, scope }))
-  claim once == @history.one_shots.has(result)
+  claim @is_after_subscribe(old self, listener, priority, once, scope, result)
 
   // Unlike -priority, this can't overflow.
   rank = (-1 - priority, @subscriptions_made)
@@ -230,21 +209,33 @@ pub fn State.subscribe_in(
   once: Bool,
 ) -> Subscription fails ScopeEnded {
   claim fails == not (old self).is_open(scope)
-  claim if fails { identical(self, old self) }
-  claim if succeeds {
-    @adds_only(old self, result)
-      and (old self).goes_last_among(priority, result)
-      and identical(@subscriber(result), some(Subscriber { listener: old listener, once, scope }))
+  claim if fails {
+    identical(self, old self)
+  } else {
+    @is_after_subscribe(old self, listener, priority, once, scope, result)
   }
 
   if not @is_open(scope) { fail ScopeEnded {} }
   @subscribe(listener, priority, once, scope)
 }
 
+pub spec fn State.is_after_subscribe(
+  self,
+  before: State<Event, Listener>,
+  listener: Listener,
+  priority: Int,
+  once: Bool,
+  scope: Scope?,
+  added: Subscription,
+) -> Bool {
+  @adds_only(before, added)
+    and before.goes_last_among(priority, added)
+    and identical(@subscriber(added), some(Subscriber { listener, once, scope }))
+    and once == @history.one_shots.has(added)
+}
+
 pub fn State.unsubscribe(edit self, subscription: Subscription) -> Bool {
-  claim result == (old self).is_subscribed(subscription)
-  claim not @is_subscribed(subscription) and if result { @has_ended(subscription) }
-  claim @keeps_others(old self, subscription)
+  claim @is_after_unsubscribe(old self, subscription, result)
 
   subscriber = @subscribers.remove(subscription.rank) else return false
   if subscriber.scope is some(scope) {
@@ -255,12 +246,20 @@ pub fn State.unsubscribe(edit self, subscription: Subscription) -> Bool {
   true
 }
 
+pub spec fn State.is_after_unsubscribe(
+  self,
+  before: State<Event, Listener>,
+  subscription: Subscription,
+  was_subscribed: Bool,
+) -> Bool {
+  was_subscribed == before.is_subscribed(subscription)
+    and not @is_subscribed(subscription)
+    and (if was_subscribed { @has_ended(subscription) })
+    and @keeps_others(before, subscription)
+}
+
 pub fn State.open_scope(edit self) -> Scope {
-  claim @is_open(result)
-    and not (old self).is_open(result)
-    and not (old self).has_scope_ended(result)
-  claim @keeps_other_scopes(old self, result)
-  claim identical(@subscribers, old @subscribers)
+  claim @is_after_open_scope(old self, result)
 
   scope = Scope { number: @scopes_made }
   @scopes_made += 1
@@ -268,16 +267,16 @@ pub fn State.open_scope(edit self) -> Scope {
   scope
 }
 
+pub spec fn State.is_after_open_scope(self, before: State<Event, Listener>, scope: Scope) -> Bool {
+  @is_open(scope)
+    and not before.is_open(scope)
+    and not before.has_scope_ended(scope)
+    and @keeps_other_scopes(before, scope)
+    and identical(@subscribers, before.subscribers)
+}
+
 pub fn State.end_scope(edit self, scope: Scope) -> Bool {
-  claim result == (old self).is_open(scope) and if result { @has_scope_ended(scope) }
-  claim not @is_open(scope) and @keeps_other_scopes(old self, scope)
-  claim every subscription: Subscription {
-    if (old self).subscriber(subscription) is some(found) and found.scope == scope {
-      @has_ended(subscription)
-    } else {
-      identical(@subscriber(subscription), (old self).subscriber(subscription))
-    }
-  }
+  claim @is_after_end_scope(old self, scope, result)
 
   members = @scopes.swap_remove(scope) else return false
   for member in members {
@@ -300,22 +299,44 @@ pub fn State.end_scope(edit self, scope: Scope) -> Bool {
   true
 }
 
-pub fn State.emit(edit self, take event: Event) {
-  claim identical(@history.emitted, old @history.emitted + [old event])
-  claim @queue.size == old @queue.size + 1
-  claim identical(@subscribers, old @subscribers)
-
-  // Everyone who's subscribed now gets a turn.
-  claim every call: Call {
-    if call.round == old @history.emitted.size {
-      @is_waiting(call) == @is_subscribed(call.subscription)
-    } else {
-      @is_waiting(call) == (old self).is_waiting(call)
+pub spec fn State.is_after_end_scope(
+  self,
+  before: State<Event, Listener>,
+  scope: Scope,
+  was_open: Bool,
+) -> Bool {
+  was_open == before.is_open(scope)
+    and not @is_open(scope)
+    and (if was_open { @has_scope_ended(scope) })
+    and @keeps_other_scopes(before, scope)
+    and every subscription: Subscription {
+      if before.subscriber(subscription) is some(found) and found.scope == scope {
+        @has_ended(subscription)
+      } else {
+        identical(@subscriber(subscription), before.subscriber(subscription))
+      }
     }
-  }
+}
+
+pub fn State.emit(edit self, take event: Event) {
+  claim @is_after_emit(old self, event)
 
   @history = proof_only(History { ..@history, emitted: @history.emitted + [event] })
   @queue.push_back(Queued { event: Frozen.of(event), audience: @subscriptions_made })
+}
+
+// The event goes to the back of the queue, and everyone who's subscribed now gets a turn.
+pub spec fn State.is_after_emit(self, before: State<Event, Listener>, event: Event) -> Bool {
+  identical(@history.emitted, before.history.emitted + [event])
+    and @queue.size == before.queue.size + 1
+    and identical(@subscribers, before.subscribers)
+    and every call: Call {
+      if call.round == before.history.emitted.size {
+        @is_waiting(call) == @is_subscribed(call.subscription)
+      } else {
+        @is_waiting(call) == before.is_waiting(call)
+      }
+    }
 }
 
 // Drops the events whose rounds are over, and returns who is due to hear the first that's left.
@@ -514,4 +535,39 @@ spec fn State.goes_last_among(self, priority: Int, added: Subscription) -> Bool 
   added.priority() == priority and every other: Subscription {
     if @is_subscribed(other) { other.precedes(added) == (other.priority() >= priority) }
   }
+}
+
+pub spec fn State.keeps_scopes(self, before: State<Event, Listener>) -> Bool {
+  every scope: Scope { @is_open(scope) == before.is_open(scope) }
+}
+
+pub spec fn State.keeps_events(self, before: State<Event, Listener>) -> Bool {
+  identical(@queue, before.queue) and identical(@history.emitted, before.history.emitted)
+}
+
+pub spec fn State.keeps_calls(self, before: State<Event, Listener>) -> Bool {
+  @history.calls == before.history.calls
+}
+
+// Whether the same turns are waiting, apart from those of the subscriptions that have ended.
+pub spec fn State.keeps_turns(self, before: State<Event, Listener>) -> Bool {
+  every call: Call {
+    @is_waiting(call) == (before.is_waiting(call) and @is_subscribed(call.subscription))
+  }
+}
+
+// Whether all that had ended still has, and each subscription is still on the terms it was made on.
+pub spec fn State.revives_nothing(self, before: State<Event, Listener>) -> Bool {
+  (every scope: Scope {
+    if before.has_scope_ended(scope) { @has_scope_ended(scope) }
+  })
+    and (every subscription: Subscription {
+      if before.has_ended(subscription) { @has_ended(subscription) }
+    })
+    and every subscription: Subscription {
+      if @subscriber(subscription) is some(now)
+          and before.subscriber(subscription) is some(earlier) {
+        now.scope == earlier.scope and now.once == earlier.once
+      }
+    }
 }
