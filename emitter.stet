@@ -15,23 +15,23 @@ pub type ScopeEnded = state.ScopeEnded
 pub type Outcome = finished | paused
 
 pub type Emitter<Event: Owned, Listener: Owned> {
-  wants: fn(Listener, Event) -> Bool,
-  state: State<Event, Listener>,
+  internal readonly wants: fn(Listener, Event) -> Bool,
+  internal readonly state: State<Event, Listener>,
 }
   // Between deliveries, every subscription has its listener.
   claim every subscription: Subscription { not @state.has_lent(subscription) }
   claim every pub method { identical(@wants, old @wants) }
 
   // Each call keeps what the State's methods do. proved.stet has the claims for a dispatch.
-  claim every pub method except [dispatch, dispatch_at_most] {
+  claim every pub method except [dispatch, dispatch_at_most, deliver_next] {
     @state.revives_nothing(old @state) and @state.keeps_calls(old @state)
   }
 
-  claim every pub method except [emit, dispatch, dispatch_at_most] {
+  claim every pub method except [emit, dispatch, dispatch_at_most, deliver_next, advance] {
     @state.keeps_events(old @state) and @state.keeps_turns(old @state)
   }
 
-  claim every pub method except [open_scope, end_scope, dispatch, dispatch_at_most] {
+  claim every pub method except [open_scope, end_scope, dispatch, dispatch_at_most, deliver_next] {
     @state.keeps_scopes(old @state)
   }
 
@@ -39,7 +39,7 @@ pub type Emitter<Event: Owned, Listener: Owned> {
 // nest, and it's unique, so a handler can't keep a copy and rewind to it.
 pub unique type Context<Event: Owned, Listener: Owned> {
   pub readonly subscription: Subscription,  // The subscription of the listener that's being called.
-  state: State<Event, Listener>,
+  internal readonly state: State<Event, Listener>,
 }
   claim every other: Subscription {
     if @state.has_lent(other) { other == @subscription }
@@ -170,7 +170,7 @@ pub fn Emitter.dispatch<Event: Owned, Listener: Owned, E>(
 ) fails E {
   claim if succeeds { @queued_count() == 0 }
 
-  while @state.advance(@wants) is some(subscription) { @deliver(subscription, handle) }
+  while @deliver_next(handle) {}
 }
 
 // Works as `dispatch` does, but calls `handle` at most `limit` times. It may pause midway through a
@@ -183,14 +183,31 @@ pub fn Emitter.dispatch_at_most<Event: Owned, Listener: Owned, E>(
   claim Emitter.deliver.calls.size <= limit
   claim if succeeds and result is :paused { Emitter.deliver.calls.size == limit }
   claim if succeeds { (result is :finished) == (@queued_count() == 0) }
-
-  for _ in 0..limit {
-    subscription = @state.advance(@wants) else return :finished
-    @deliver(subscription, handle)
+  claim if succeeds and result is :paused {
+    any call: state.Call { @state.is_due(call, @wants) }
   }
 
-  if @state.advance(@wants) is none { :finished } else { :paused }
+  for _ in 0..limit {
+    if not @deliver_next(handle) { return :finished }
+  }
+
+  if @advance() is none { :finished } else { :paused }
 }
+
+// Makes the delivery that's due next, or returns false if there's none. Most of its claims are on
+// `step`, in proved.stet, since they have to name what the handler saw.
+internal fn Emitter.deliver_next<Event: Owned, Listener: Owned, E>(
+  edit self,
+  handle: fn(edit Listener, Event, edit Context<Event, Listener>) fails E,
+) -> Bool fails E {
+  claim if succeeds and not result { @queued_count() == 0 }
+
+  subscription = @advance() else return false
+  @deliver(subscription, handle)
+  true
+}
+
+internal fn Emitter.advance(edit self) -> Subscription? { @state.advance(@wants) }
 
 fn Emitter.deliver<Event: Owned, Listener: Owned, E>(
   edit self,

@@ -2,6 +2,7 @@
 // that it's given, so these give it a handler that can do anything that a Context allows.
 
 import ./emitter { Context, Emitter, Outcome, Scope, Subscription }
+import ./state { Call, State }
 
 // A listener is the list of the events that it wants.
 pub type Listener = List<Int>
@@ -20,43 +21,154 @@ pub data GaveUp {}
 
 fn wants(listener: Listener, event: Int) -> Bool { listener.has(event) }
 
-pub fn new_emitter() -> Emitter<Int, Listener> { Emitter.new(wants) }
+pub type Bus = Emitter<Int, Listener>
 
-// Each call of the handler uses up one list of actions.
+pub fn new_emitter() -> Bus { Emitter.new(wants) }
+
+// Each call of the handler uses up one list of actions. Returns false if it gives up.
 fn follow(
   edit script: List<List<Action>>,
   edit listener: Listener,
   edit context: Context<Int, Listener>,
-) {
+) -> Bool {
   claim context.subscription == old context.subscription
+  claim context.state.keeps_calls(old context.state)
 
-  actions = script.pop() else return
+  actions = script.pop() else return true
   for action in actions {
     match action {
       :emit(event) => context.emit(event)
       :subscribe(added, priority, once) => context.subscribe(added, priority, once)
-      :subscribe_in(scope, added, priority, once) =>
-        context.subscribe_in(scope, added, priority, once)
+      :subscribe_in(scope, added, priority, once) => _ = context.subscribe_in(
+        scope, added, priority, once,
+      ) catch _ {}
       :unsubscribe(subscription) => context.unsubscribe(subscription)
       :open_scope => _ = context.open_scope()
       :end_scope(scope) => context.end_scope(scope)
       :change_listener(changed) => listener = changed
-      :give_up => fail GaveUp {}
+      :give_up => return false
     }
   }
+
+  true
 }
 
-pub fn dispatch(edit bus: Emitter<Int, Listener>, edit script: List<List<Action>>) {
-  bus.dispatch((edit listener, _, edit context) => follow(edit script, edit listener, edit context))
+// A handler that follows a script, and writes down each call that it gets.
+pub data Handler { script: List<List<Action>>, visits: ProofOnly<List<Visit>> }
+
+// What one call of the handler was given, and what it left.
+pub spec data Visit {
+  subscription: Subscription,
+  event: Int,
+  given: Loan,
+  left: Loan,
+  has_failed: Bool,
 }
 
-pub fn dispatch_at_most(
-  edit bus: Emitter<Int, Listener>,
-  limit: Size,
-  edit script: List<List<Action>>,
-) -> Outcome {
+pub spec data Loan { listener: Listener, state: State<Int, Listener> }
+
+fn Handler.handle(
+  edit self,
+  edit listener: Listener,
+  event: Int,
+  edit context: Context<Int, Listener>,
+) {
+  spec given = Loan { listener, state: context.state }
+
+  has_failed = not follow(edit @script, edit listener, edit context)
+  spec left = Loan { listener, state: context.state }
+  spec visit = Visit { subscription: context.subscription, event, given, left, has_failed }
+  @visits = proof_only(@visits + [visit])
+  if has_failed { fail GaveUp {} }
+}
+
+// One step of a dispatch.
+fn step(edit bus: Bus, edit handler: Handler) -> Bool {
+  spec before = old bus.state
+  spec wanted = old bus.wants
+
+  claim identical(bus.wants, wanted)
+
+  // With nothing due, it only drops the events that nobody wants.
+  claim if succeeds and not result {
+    (every call: Call { not before.is_due(call, wanted) })
+      and identical(handler, old handler)
+      and bus.state.queued_count() == 0
+      and bus.state.keeps_calls(before)
+      and bus.state.keeps_subscribers(before)
+      and bus.state.keeps_scopes(before)
+      and bus.state.revives_nothing(before)
+  }
+
+  // Otherwise it records the first call that's due, and calls the handler exactly once, for that.
+  claim if fails or result {
+    bus.state.calls().last() is some(call)
+      and handler.visits.last() is some(visit)
+      and before.is_next(call, wanted)
+      and bus.state.calls() == before.calls() + [call]
+      and identical(handler.visits, old handler.visits + [visit])
+      and visit.is_lent_from(before, call)
+      and visit.is_kept_in(bus.state)
+      and visit.has_failed == fails
+  }
+
+  bus.deliver_next(
+    (edit listener, event, edit context) => handler.handle(edit listener, event, edit context)
+  )
+}
+
+// Whether the handler got this call's listener and event, and an emitter with no other change.
+spec fn Visit.is_lent_from(self, before: State<Int, Listener>, call: Call) -> Bool {
+  @subscription == call.subscription
+    and before.emitted().get(call.round) == @event
+    and before.listener(call.subscription) == @given.listener
+    and @given.state.is_after_begin_delivery(before, call)
+    and @given.state.emitted() == before.emitted()
+    and @given.state.keeps_scopes(before)
+    and @given.state.revives_nothing(before)
+}
+
+// Whether all that the handler did was kept, even if it failed.
+spec fn Visit.is_kept_in(self, after: State<Int, Listener>) -> Bool {
+  after.is_after_end_delivery(@left.state, @subscription, @left.listener)
+    and after.keeps_events(@left.state)
+    and after.keeps_turns(@left.state)
+    and after.keeps_scopes(@left.state)
+    and after.revives_nothing(@left.state)
+}
+
+// A dispatch is just those steps, until one finds nothing due.
+pub fn dispatch(edit bus: Bus, edit handler: Handler) {
+  claim same as all_steps
+
+  bus.dispatch(
+    (edit listener, event, edit context) => handler.handle(edit listener, event, edit context)
+  )
+}
+
+fn all_steps(edit bus: Bus, edit handler: Handler) {
+  while step(edit bus, edit handler) {}
+}
+
+// With a limit, it takes at most that many.
+pub fn dispatch_at_most(edit bus: Bus, limit: Size, edit handler: Handler) -> Outcome {
+  claim same as some_steps
+
   bus.dispatch_at_most(
     limit,
-    (edit listener, _, edit context) => follow(edit script, edit listener, edit context),
+    (edit listener, event, edit context) => handler.handle(edit listener, event, edit context),
   )
+}
+
+fn some_steps(edit bus: Bus, limit: Size, edit handler: Handler) -> Outcome {
+  claim handler.visits.size <= old handler.visits.size + limit
+  claim if succeeds and result is :paused { handler.visits.size == old handler.visits.size + limit }
+
+  for done in 0..limit {
+    invariant handler.visits.size == old handler.visits.size + done
+
+    if not step(edit bus, edit handler) { return :finished }
+  }
+
+  if bus.advance() is none { :finished } else { :paused }
 }

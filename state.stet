@@ -343,10 +343,7 @@ pub spec fn State.is_after_emit(self, before: State<Event, Listener>, event: Eve
 pub fn State.advance(edit self, wants: fn(Listener, Event) -> Bool) -> Subscription? {
   // No delivery is lost or made up, and the one that's found is the first.
   claim every call: Call { @is_due(call, wants) == (old self).is_due(call, wants) }
-  claim if result is some(subscription) {
-    next = Call { round: @round(), subscription }
-    @is_due(next, wants) and every call: Call { not (@is_due(call, wants) and call.precedes(next)) }
-  }
+  claim if result is some(subscription) { @is_next(Call { round: @round(), subscription }, wants) }
 
   // A turn that's still to come is kept even if it isn't wanted now, since its listener may change.
   claim every call: Call {
@@ -399,18 +396,10 @@ pub fn State.begin_delivery(edit self, subscription: Subscription) -> Delivery<E
 
   proved require @is_waiting(Call { round: @round(), subscription })
 
-  claim @history.calls == old @history.calls + [call]
+  claim @is_after_begin_delivery(old self, call)
   claim result.subscription == subscription and (old self).is_subscribed(subscription)
   claim identical(result.event.value, @history.emitted[call.round])
   claim identical(some(result.listener), (old self).subscriber(subscription)?.listener)
-  claim @is_subscribed(subscription) == not @history.one_shots.has(subscription)
-  claim @keeps_others(old self, subscription)
-  claim every other: Call {
-    @is_waiting(other)
-      == ((old self).is_waiting(other)
-        and call.precedes(other)
-        and @is_subscribed(other.subscription))
-  }
 
   @last_called = subscription.rank
   edit subscriber = @subscribers.get(subscription.rank) else panic("advance finds a subscriber")
@@ -423,20 +412,43 @@ pub fn State.begin_delivery(edit self, subscription: Subscription) -> Delivery<E
   Delivery { subscription, listener, event: queued.event }
 }
 
+// The call is recorded, its turn and the earlier ones are over, and a one-shot subscription has
+// ended.
+pub spec fn State.is_after_begin_delivery(
+  self,
+  before: State<Event, Listener>,
+  call: Call,
+) -> Bool {
+  @history.calls == before.history.calls + [call]
+    and @is_subscribed(call.subscription) == (not @history.one_shots.has(call.subscription))
+    and @is_subscribed(call.subscription) == (before.subscriber(call.subscription)?.once == false)
+    and @keeps_others(before, call.subscription)
+    and every other: Call {
+      @is_waiting(other)
+        == (before.is_waiting(other)
+          and call.precedes(other)
+          and @is_subscribed(other.subscription))
+    }
+}
+
 // Puts the listener back, unless its subscription has ended.
 pub fn State.end_delivery(edit self, take delivery: Delivery<Event, Listener>) {
-  spec subscription = old delivery.subscription
-
-  claim @is_subscribed(subscription) == (old self).is_subscribed(subscription)
-  claim if @subscriber(subscription) is some(found) {
-    identical(found.listener, some(old delivery.listener))
-  }
-
-  claim @keeps_others(old self, subscription)
+  claim @is_after_end_delivery(old self, old delivery.subscription, old delivery.listener)
 
   if edit @subscribers.get(delivery.subscription.rank) is some(subscriber) {
     subscriber.listener = take delivery.listener
   }
+}
+
+pub spec fn State.is_after_end_delivery(
+  self,
+  before: State<Event, Listener>,
+  subscription: Subscription,
+  listener: Listener,
+) -> Bool {
+  @is_subscribed(subscription) == before.is_subscribed(subscription)
+    and (if @subscriber(subscription) is some(found) { identical(found.listener, some(listener)) })
+    and @keeps_others(before, subscription)
 }
 
 // The claims above are written in terms of these definitions, which are never compiled.
@@ -479,12 +491,22 @@ pub spec fn State.is_waiting(self, call: Call) -> Bool {
 }
 
 // Whether a call is waiting, and its listener wants the event.
-spec fn State.is_due(self, call: Call, wants: fn(Listener, Event) -> Bool) -> Bool {
+pub spec fn State.is_due(self, call: Call, wants: fn(Listener, Event) -> Bool) -> Bool {
   @is_waiting(call)
     and @subscriber(call.subscription) is some(found)
     and found.listener is some(listener)
     and wants(listener, @queue[call.round - @round()].event.value)
 }
+
+// Whether a call is the first of those that are due.
+pub spec fn State.is_next(self, call: Call, wants: fn(Listener, Event) -> Bool) -> Bool {
+  @is_due(call, wants)
+    and every other: Call { not (@is_due(other, wants) and other.precedes(call)) }
+}
+
+pub spec fn State.emitted(self) -> [Event] { @history.emitted }
+
+pub spec fn State.calls(self) -> [Call] { @history.calls }
 
 spec fn Subscription.priority(self) -> Int { -1 - @rank.0 }
 
@@ -570,4 +592,8 @@ pub spec fn State.revives_nothing(self, before: State<Event, Listener>) -> Bool 
         now.scope == earlier.scope and now.once == earlier.once
       }
     }
+}
+
+pub spec fn State.keeps_subscribers(self, before: State<Event, Listener>) -> Bool {
+  identical(@subscribers, before.subscribers)
 }
