@@ -84,6 +84,13 @@ fn Handler.handle(
 
 // One step of a dispatch.
 fn step(edit bus: Bus, edit handler: Handler) -> Bool {
+  bus.deliver_next(
+    (edit listener, event, edit context) => handler.handle(edit listener, event, edit context)
+  )
+}
+
+// What a step does. With these claims on `step` itself, the proof about pauses wouldn't go through.
+pub fn describe_step(edit bus: Bus, edit handler: Handler) -> Bool {
   spec before = old bus.state
   spec wanted = old bus.wants
 
@@ -112,9 +119,7 @@ fn step(edit bus: Bus, edit handler: Handler) -> Bool {
       and visit.has_failed == fails
   }
 
-  bus.deliver_next(
-    (edit listener, event, edit context) => handler.handle(edit listener, event, edit context)
-  )
+  step(edit bus, edit handler)
 }
 
 // Whether the handler got this call's listener and event, and an emitter with no other change.
@@ -171,4 +176,60 @@ fn some_steps(edit bus: Bus, limit: Size, edit handler: Handler) -> Outcome {
   }
 
   if bus.advance() is none { :finished } else { :paused }
+}
+
+// Pausing at any limits and then resuming ends just as never pausing does: with the same calls of
+// the handler in the same order, the same emitter, and the same failure if there's one. The proof
+// has two links, since only loops that are written here can have invariants about this handler.
+// This is `same as paused_steps`, which is `same as all_steps`, as a plain `dispatch` is.
+pub fn dispatch_with_pauses(edit bus: Bus, edit handler: Handler, limits: [Size]) {
+  claim same as paused_steps
+
+  for limit in limits {
+    if dispatch_at_most(edit bus, limit, edit handler) is :finished { return }
+  }
+
+  dispatch(edit bus, edit handler)
+}
+
+fn paused_steps(edit bus: Bus, edit handler: Handler, limits: [Size]) {
+  claim same as all_steps
+
+  spec var done = 0
+  for limit in limits {
+    invariant identical(handler, all_steps.after(done).handler)
+    invariant is_level_with(bus, all_steps.after(done).bus)
+
+    for _ in 0..limit {
+      invariant identical(handler, all_steps.after(done).handler)
+      invariant is_level_with(bus, all_steps.after(done).bus)
+
+      // Both runs are about to take the same step.
+      prove identical(advanced(bus), advanced(all_steps.after(done).bus))
+      if not step(edit bus, edit handler) { return }
+      spec done += 1
+    }
+
+    if bus.advance() is none { return }
+  }
+
+  while step(edit bus, edit handler) {
+    invariant identical(handler, all_steps.after(done).handler)
+    invariant is_level_with(bus, all_steps.after(done).bus)
+
+    spec done += 1
+  }
+}
+
+// A pause looks for the next delivery, which may drop some finished rounds early. That makes no
+// difference, because the next step would begin by dropping them.
+spec fn is_level_with(bus: Bus, unpaused: Bus) -> Bool {
+  identical(bus, unpaused) or identical(some(bus), advanced(unpaused))
+}
+
+// The result is optional so that a proof needn't show that this returns.
+fn advanced(bus: Bus) -> Bus? {
+  var next = copy bus
+  _ = next.advance()
+  next
 }

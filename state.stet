@@ -350,6 +350,12 @@ pub fn State.advance(edit self, wants: fn(Listener, Event) -> Bool) -> Subscript
     if call.round >= @round() { @is_waiting(call) == (old self).is_waiting(call) }
   }
 
+  // Asking again gives the same answer and changes nothing, which is why a pause leaves no trace.
+  claim @next_in_round(wants) == result?.rank
+  claim if old @queue.is_empty() or (old self).next_in_round(wants) is not none {
+    identical(self, old self)
+  }
+
   claim (result is none) == @queue.is_empty()
   claim identical(@subscribers, old @subscribers)
   claim terminates
