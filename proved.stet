@@ -1,6 +1,7 @@
 // This file is only here for its proofs. A generic function is proved for the types and closures
 // that it's given, so these give it a handler that can do anything that a Context allows.
 
+import sorted
 import ./emitter { Context, Emitter, Outcome, Scope, Subscription }
 import ./state { Call, State }
 
@@ -95,6 +96,9 @@ pub fn describe_step(edit bus: Bus, edit handler: Handler) -> Bool {
   spec wanted = old bus.wants
 
   claim identical(bus.wants, wanted)
+
+  // Only a full counter can make it panic, so the package's checks of its own state never fail.
+  claim never panics except [state.out_of_numbers, sorted.SortedMap.count_one_more]
 
   // With nothing due, it only drops the events that nobody wants.
   claim if succeeds and not result {

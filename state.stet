@@ -190,7 +190,7 @@ pub fn State.subscribe(
 
   // Unlike -priority, this can't overflow.
   rank = (-1 - priority, @subscriptions_made)
-  @subscriptions_made += 1
+  @subscriptions_made = @subscriptions_made.checked_add(1) else out_of_numbers()
   _ = @subscribers.put(rank, Subscriber { listener, once, scope })
   if scope is some(chosen) { @scopes[chosen].add(Subscription { rank }) }
   if once {
@@ -200,6 +200,9 @@ pub fn State.subscribe(
 
   Subscription { rank }
 }
+
+// This has its own function so that a claim can allow this panic and no other.
+pub fn out_of_numbers() -> never { panic("an emitter has made 2^63 subscriptions or scopes") }
 
 pub fn State.subscribe_in(
   edit self,
@@ -236,6 +239,7 @@ pub spec fn State.is_after_subscribe(
 
 pub fn State.unsubscribe(edit self, subscription: Subscription) -> Bool {
   claim @is_after_unsubscribe(old self, subscription, result)
+  claim never panics
 
   subscriber = @subscribers.remove(subscription.rank) else return false
   if subscriber.scope is some(scope) {
@@ -262,7 +266,7 @@ pub fn State.open_scope(edit self) -> Scope {
   claim @is_after_open_scope(old self, result)
 
   scope = Scope { number: @scopes_made }
-  @scopes_made += 1
+  @scopes_made = @scopes_made.checked_add(1) else out_of_numbers()
   @scopes[scope] = Set()
   scope
 }
@@ -277,6 +281,7 @@ pub spec fn State.is_after_open_scope(self, before: State<Event, Listener>, scop
 
 pub fn State.end_scope(edit self, scope: Scope) -> Bool {
   claim @is_after_end_scope(old self, scope, result)
+  claim never panics
 
   members = @scopes.swap_remove(scope) else return false
   for member in members {
@@ -320,6 +325,7 @@ pub spec fn State.is_after_end_scope(
 
 pub fn State.emit(edit self, take event: Event) {
   claim @is_after_emit(old self, event)
+  claim never panics
 
   @history = proof_only(History { ..@history, emitted: @history.emitted + [event] })
   @queue.push_back(Queued { event: Frozen.of(event), audience: @subscriptions_made })
@@ -400,12 +406,13 @@ fn State.next_in_round(self, wants: fn(Listener, Event) -> Bool) -> Rank? {
 pub fn State.begin_delivery(edit self, subscription: Subscription) -> Delivery<Event, Listener> {
   spec call = Call { round: old @round(), subscription }
 
-  proved require @is_waiting(Call { round: @round(), subscription })
+  proved require @is_waiting(Call { round: @round(), subscription }), not @has_lent(subscription)
 
   claim @is_after_begin_delivery(old self, call)
   claim result.subscription == subscription and (old self).is_subscribed(subscription)
   claim identical(result.event.value, @history.emitted[call.round])
   claim identical(some(result.listener), (old self).subscriber(subscription)?.listener)
+  claim never panics
 
   @last_called = subscription.rank
   edit subscriber = @subscribers.get(subscription.rank) else panic("advance finds a subscriber")
@@ -440,6 +447,7 @@ pub spec fn State.is_after_begin_delivery(
 // Puts the listener back, unless its subscription has ended.
 pub fn State.end_delivery(edit self, take delivery: Delivery<Event, Listener>) {
   claim @is_after_end_delivery(old self, old delivery.subscription, old delivery.listener)
+  claim never panics
 
   if edit @subscribers.get(delivery.subscription.rank) is some(subscriber) {
     subscriber.listener = take delivery.listener
