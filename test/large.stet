@@ -27,8 +27,13 @@ fn one_shots() -> Bool {
 fn one_scope() -> Bool {
   var bus = Bus.new(wants_all)
   scope = bus.open_scope()
+  outsider = bus.subscribe(-1)
   for n in 0..size { bus.subscribe_in(scope, n) }
-  bus.end_scope(scope) and bus.subscription_count() == 0
+  has_everyone = bus.subscription_count() == size + 1
+  has_everyone
+    and bus.end_scope(scope)
+    and bus.subscription_count() == 1
+    and bus.is_subscribed(outsider)
 }
 
 fn long_queue() -> Bool {
@@ -36,6 +41,23 @@ fn long_queue() -> Bool {
   bus.subscribe(0)
   for n in 0..size { bus.emit(n) }
   drain(edit bus) == size
+}
+
+// One call of a handler queues all the events, which have to arrive in order.
+fn burst_from_a_handler() -> Bool {
+  var bus = Bus.new(wants_all)
+  bus.subscribe(0)
+  bus.emit(0)
+  var next = 0, is_in_order = true
+  bus.dispatch((edit _listener, event, edit context) => {
+    is_in_order = is_in_order and event == next
+    next += 1
+    if event == 0 {
+      for n in 1..size { context.emit(n) }
+    }
+  })
+
+  is_in_order and next == size
 }
 
 fn endless_cascade() -> Bool {
@@ -70,6 +92,7 @@ fn main() {
   run("a million one-shot listeners", () => one_shots())
   run("a million listeners in one scope", () => one_scope())
   run("a million queued events", () => long_queue())
+  run("a million events from one handler", () => burst_from_a_handler())
   run("a million deliveries of a cascade", () => endless_cascade())
   run("a thousand events past a thousand listeners", () => choosy_listeners())
 }

@@ -193,6 +193,7 @@ test "a handler can end its own scope midway through a round, and open another" 
   bus.emit(1)
   log = heard_with(edit bus, (name, _, edit context) => {
     if name == "a" {
+      expect context.is_open(level)
       expect context.end_scope(level) and not context.is_open(level)
       expect context.subscribe_in(level, named("x")) fails ScopeEnded {}
       _ = context.subscribe_in(context.open_scope(), named("d")) catch _ { panic("it's open") }

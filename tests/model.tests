@@ -19,6 +19,9 @@ type Action = emit(Topic) | subscribe(Request) | unsubscribe(u16) | open_scope |
 data Reaction { actions: List<Action>, is_failure: Bool }
 data Failure {}
 
+// What ending a subscription or a scope returned, and whether it was live before and after.
+data Answer { before: Bool, returned: Bool, after: Bool }
+
 type Step = act(Action) | dispatch | dispatch_at_most(u8)
 
 fn pick(choice: u16, count: Int) -> Int? {
@@ -35,6 +38,7 @@ data Model {
   turns: Deque<Turn> = Deque(),
   events_made: Int = 0,
   log: List<Call> = [],
+  answers: List<Answer> = [],
 }
 
 fn Model.act(edit self, action: Action) {
@@ -53,16 +57,22 @@ fn Model.act(edit self, action: Action) {
       @members.push(Member { request, scope })
     }
     :unsubscribe(choice) => if pick(choice, @members.size) is some(number) {
+      @answer(@members[number].is_live)
       @members[number].is_live = false
     }
     :open_scope => @is_open.push(true)
     :end_scope(choice) => if pick(choice, @is_open.size) is some(number) {
+      @answer(@is_open[number])
       @is_open[number] = false
       for edit member in @members {
         if member.scope == number { member.is_live = false }
       }
     }
   }
+}
+
+fn Model.answer(edit self, was_live: Bool) {
+  @answers.push(Answer { before: was_live, returned: was_live, after: false })
 }
 
 fn Model.is_due(self, turn: Turn) -> Bool {
@@ -94,6 +104,7 @@ data User {
   scopes: List<Scope> = [],
   events_made: Int = 0,
   log: List<Call> = [],
+  answers: List<Answer> = [],
 }
 
 type Bus = Emitter<Event, Listener>
@@ -119,9 +130,17 @@ fn User.act(edit self, edit bus: Bus, action: Action) {
         none => bus.subscribe(listener, priority, once)
       })
     }
-    :unsubscribe(choice) => if picked(choice, @subscriptions) is some(it) { bus.unsubscribe(it) }
+    :unsubscribe(choice) => if picked(choice, @subscriptions) is some(it) {
+      before = bus.is_subscribed(it)
+      returned = bus.unsubscribe(it)
+      @answers.push(Answer { before, returned, after: bus.is_subscribed(it) })
+    }
     :open_scope => @scopes.push(bus.open_scope())
-    :end_scope(choice) => if picked(choice, @scopes) is some(scope) { bus.end_scope(scope) }
+    :end_scope(choice) => if picked(choice, @scopes) is some(scope) {
+      before = bus.is_open(scope)
+      returned = bus.end_scope(scope)
+      @answers.push(Answer { before, returned, after: bus.is_open(scope) })
+    }
   }
 }
 
@@ -136,10 +155,16 @@ fn User.react(edit self, edit context: Context<Event, Listener>, action: Action)
       })
     }
     :unsubscribe(choice) => if picked(choice, @subscriptions) is some(it) {
-      context.unsubscribe(it)
+      before = context.is_subscribed(it)
+      returned = context.unsubscribe(it)
+      @answers.push(Answer { before, returned, after: context.is_subscribed(it) })
     }
     :open_scope => @scopes.push(context.open_scope())
-    :end_scope(choice) => if picked(choice, @scopes) is some(scope) { context.end_scope(scope) }
+    :end_scope(choice) => if picked(choice, @scopes) is some(scope) {
+      before = context.is_open(scope)
+      returned = context.end_scope(scope)
+      @answers.push(Answer { before, returned, after: context.is_open(scope) })
+    }
   }
 }
 
@@ -200,6 +225,9 @@ fn expect_agreement(steps: [Step], reactions: [Reaction]) -> Int {
   }
 
   expect user.log == model.log
+  expect user.answers == model.answers
+  expect user.subscriptions.map(it => bus.listener(it)?.calls)
+    == model.members.map(it => if it.is_live { some(it.calls) } else { none })
   expect user.subscriptions.map(it => bus.is_subscribed(it)) == model.members.map(it => it.is_live)
   expect user.scopes.map(scope => bus.is_open(scope)) == model.is_open
   user.log.size
