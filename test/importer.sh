@@ -22,3 +22,19 @@ done
 stet test
 stet run > printed.txt
 readme_block text | diff - printed.txt
+
+# What proved.stet can reach, an importer can't.
+for private in 'bus.state' 'bus.advance()'; do
+  cat > src/main.stet <<END
+import local/emitter { Emitter }
+
+fn wants(listener: Int, event: Int) -> Bool { listener == event }
+
+fn main() {
+  var bus = Emitter<Int, Int>.new(wants)
+  _ = $private
+}
+END
+  if stet check > report.txt 2>&1; then exit 1; fi
+  grep 'error: .*internal' report.txt
+done
