@@ -74,20 +74,33 @@ A handler can make those calls on its `Context`, where `context.subscription` is
 Each event asks `wants` of every listener, so a round takes time in proportion to the number of listeners. Subscriptions are kept in a sorted map, so adding, ending or calling one takes a lookup or a few, and no scan. In test/large.stet, a listener that declines costs about 1 ns and a delivery under 0.1 µs. A million one-shot listeners are subscribed and called in just over a second.
 
 ## What's proved
-These are proved of the emitter's bookkeeping (state.stet), over a record of every delivery that it starts:
-- Deliveries go in the order that the events were emitted, then by priority, and then in subscription order. So none is repeated, and any two listeners see the events they share in the same order.
+Of the order of deliveries:
+- They go in the order that the events were emitted, then by priority, and then in subscription order. So none is repeated, and any two listeners see the events they share in the same order.
 - An event gives a turn to exactly the listeners that are subscribed when it's emitted. The next delivery is always the first remaining turn whose listener wants its event, so none is skipped.
 - Only a listener that's still subscribed is called, and a subscription or a scope that has ended never comes back.
-- Unsubscribing ends just that subscription, and ending a scope ends exactly the subscriptions that were made in it.
 - A one-shot listener is called at most once.
 
-And of dispatch: it never makes more deliveries than its limit, pauses only at that limit, and finishes only when the queue is empty.
+Of the calls that emit, subscribe and end things, on both an `Emitter` and a `Context`:
+- `emit` always queues its event, at the back.
+- `subscribe` and `subscribe_in` add the listener that you gave, last among its priority. `subscribe_in` fails exactly when its scope isn't open, and then changes nothing.
+- Unsubscribing ends just that subscription, and ending a scope ends exactly the subscriptions that were made in it. Both return whether there was anything to end.
+- None of them changes any other subscription, scope or queued event. `is_subscribed`, `is_open`, `listener` and the counts report that same state.
 
-The proofs are checked for the types in proved.stet, with a handler that may emit, subscribe, unsubscribe, open and end scopes, edit its listener or fail, in any order.
+Of a dispatch:
+- It calls your handler exactly once for each delivery, with that delivery's listener, event and subscription.
+- All that the handler does is kept, even if it then fails. That delivery counts and the dispatch fails, so the next one loses and repeats nothing.
+- It never makes more deliveries than its limit, pauses only at that limit with another one due, and finishes only when the queue is empty.
+- Pausing at any limits and then resuming makes the same calls in the same order as never pausing, and leaves the same emitter.
+- The package's checks of its own state never fail during a dispatch. A delivery can only panic if your code does, or if a count of subscriptions or scopes overflows.
+
+## Where the proofs stop
+- The package is generic, and its proofs are checked for the types that this repository uses. Those about your handler are checked for the one in proved.stet. It follows any finite script, and may emit, subscribe, unsubscribe, open and end scopes, edit its listener or fail, in any order. It doesn't swap its `Context` with another emitter's.
+- Nothing says that a dispatch with no limit ends, or that memory lasts.
+- Pausing is compared with a dispatch that ends, up to its first failure, and with no other calls made during the pauses. The proof is a chain of `same as` claims, which leads from each of the two to one plain loop of deliveries.
+- Nothing ties a `Subscription` or a `Scope` to its emitter.
 
 ## What's only tested
-- Pausing and resuming gives the same sequence as never pausing.
-- A dispatch can be resumed after a handler fails, with nothing lost or repeated.
-- The public calls are wired to that bookkeeping correctly: they pass their arguments on, and a dispatch calls your handler once for each delivery that's picked.
-
-These are tested on generated runs, and against a plain model in tests/model.tests. The package also checks a few facts about its own state as it runs, and would panic if one were false.
+- Whole runs that mix pauses, failures and calls between dispatches. Each step of those is proved, and tests/model.tests compares generated runs with a plain model.
+- Events and listeners that can't be copied, and copying an emitter.
+- That the package works from another project. test/importer.sh runs tests/ and the example above in one.
+- That it copes with a million listeners or events, in test/large.stet. That prints the times under Costs, but doesn't check them.
