@@ -23,6 +23,37 @@ stet test
 stet run > printed.txt
 readme_block text | diff - printed.txt
 
+# A listener may hold an emitter of its own type, and the program can still be proved for a release.
+cat > src/main.stet <<'END'
+import local/emitter { Context, Emitter }
+
+type Plugin = logger | group(Emitter<Int, Plugin>)
+
+fn wants(_plugin: Plugin, _event: Int) -> Bool { true }
+
+fn handle(edit plugin: Plugin, event: Int, edit _context: Context<Int, Plugin>) {
+  match edit plugin {
+    :logger => Console.print("{event}")
+    :group(inner) => {
+      inner.emit(event + 1)
+      inner.dispatch(handle)
+    }
+  }
+}
+
+fn main() {
+  var outer = Emitter<Int, Plugin>.new(wants), inner = Emitter<Int, Plugin>.new(wants)
+  inner.subscribe(:logger)
+  outer.subscribe(:group(inner))
+  outer.subscribe(:logger)
+  outer.emit(1)
+  outer.dispatch(handle)
+}
+END
+stet run > printed.txt
+printf '2\n1\n' | diff - printed.txt
+stet prove
+
 # What proved.stet can reach, an importer can't.
 for private in 'bus.state' 'bus.advance()'; do
   cat > src/main.stet <<END
