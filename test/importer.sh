@@ -54,6 +54,37 @@ stet run > printed.txt
 printf '2\n1\n' | diff - printed.txt
 stet prove
 
+# No call leaves an importer anything to prove, so its types and handlers can't fail a proof of ours.
+cat > src/main.stet <<'END'
+import local/emitter { Context, Emitter }
+
+fn wants(listener: Int, event: Int) -> Bool { listener == event }
+
+fn handle(edit _listener: Int, _event: Int, edit context: Context<Int, Int>) {
+  scope = context.open_scope()
+  _ = context.subscribe_in(scope, 3) catch _ {}
+  _ = (context.is_open(scope), context.is_subscribed(context.subscription))
+  context.end_scope(scope)
+  context.unsubscribe(context.subscribe(4))
+  context.emit(2)
+}
+
+fn main() {
+  var bus = Emitter<Int, Int>.new(wants)
+  scope = bus.open_scope()
+  subscription = bus.subscribe_in(scope, 1)
+  bus.emit(1)
+  _ = bus.dispatch_at_most(1, handle)
+  bus.dispatch(handle)
+  _ = (bus.is_open(scope), bus.is_subscribed(subscription), bus.listener(subscription))
+  _ = (bus.subscription_count(), bus.queued_count())
+  bus.end_scope(scope)
+  bus.unsubscribe(bus.subscribe(2))
+}
+END
+stet prove > report.txt 2>&1
+if grep '^Proved' report.txt; then exit 1; fi
+
 # What proved.stet can reach, an importer can't.
 for private in 'bus.state' 'bus.advance()'; do
   cat > src/main.stet <<END
