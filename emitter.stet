@@ -214,8 +214,6 @@ fn Emitter.deliver<Event: Owned, Listener: Owned, E>(
   subscription: Subscription,
   handle: fn(edit Listener, Event, edit Context<Event, Listener>) fails E,
 ) fails E {
-  proved require @state.is_waiting(state.Call { round: @state.round(), subscription })
-
   var delivery = @state.begin_delivery(subscription)
   var context = Context { subscription, state: replace(edit @state, State.new()) }
   handle(edit delivery.listener, delivery.event.value, edit context) catch e {
@@ -232,7 +230,9 @@ fn Emitter.take_back(
   take context: Context<Event, Listener>,
   take delivery: Delivery<Event, Listener>,
 ) {
-  proved require context.subscription == delivery.subscription
+  if context.subscription != delivery.subscription {
+    panic("a handler swapped its Context with another emitter's")
+  }
 
   @state = take context.state
   @state.end_delivery(delivery)

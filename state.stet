@@ -402,17 +402,18 @@ fn State.next_in_round(self, wants: fn(Listener, Event) -> Bool) -> Rank? {
   none
 }
 
-// Starts the delivery that `advance` has just found.
+// Starts the delivery that `advance` has just found. proved.stet shows that its checks can't fail.
 pub fn State.begin_delivery(edit self, subscription: Subscription) -> Delivery<Event, Listener> {
   spec call = Call { round: old @round(), subscription }
-
-  proved require @is_waiting(Call { round: @round(), subscription }), not @has_lent(subscription)
 
   claim @is_after_begin_delivery(old self, call)
   claim result.subscription == subscription and (old self).is_subscribed(subscription)
   claim identical(result.event.value, @history.emitted[call.round])
   claim identical(some(result.listener), (old self).subscriber(subscription)?.listener)
-  claim never panics
+
+  queued = @queue.first() else panic("advance finds an event")
+  has_had_turn = @last_called is some(rank) and subscription.rank <= rank
+  if has_had_turn or subscription.rank.1 >= queued.audience { panic("advance finds a turn") }
 
   @last_called = subscription.rank
   edit subscriber = @subscribers.get(subscription.rank) else panic("advance finds a subscriber")
@@ -421,7 +422,6 @@ pub fn State.begin_delivery(edit self, subscription: Subscription) -> Delivery<E
   // This comes before the call, so that nothing the handler does can lead to a second one.
   if subscriber.once { _ = @unsubscribe(subscription) }
   @history = proof_only(History { ..@history, calls: @history.calls + [call] })
-  queued = @queue.first() else panic("advance finds an event")
   Delivery { subscription, listener, event: queued.event }
 }
 

@@ -2,6 +2,8 @@
 // project, since some code that compiles inside the package doesn't for its users.
 
 import emitter { Context, Emitter, Scope, ScopeEnded, Subscription }
+import sim
+import tasks
 
 // In these tests an event is a number, and a listener is a name with the events that it wants.
 data Named { name: Text, only: Int? = none }
@@ -319,4 +321,20 @@ test "events and listeners don't have to be copyable" {
   for grams in [3, 4] { bus.emit(Parcel { grams }) }
   bus.dispatch((edit listener, parcel, edit _context) => listener.total += parcel.grams)
   expect bus.listener(scale)?.total == 7
+}
+
+fn swap_contexts() {
+  var outer = Bus.new(wants), inner = Bus.new(wants)
+  outer.subscribe(named("a"))
+  inner.subscribe(named("b"), priority: 1)
+  outer.emit(1)
+  inner.emit(2)
+  outer.dispatch((edit _listener, _, edit context) => {
+    inner.dispatch((edit _other, _, edit other_context) => swap(edit context, edit other_context))
+  })
+}
+
+test "swapping the Contexts of unequal subscriptions panics, since it would lose their listeners" {
+  sim.allow_panics(1)
+  expect tasks.isolated(swap_contexts) fails tasks.StopReport { .. }
 }
