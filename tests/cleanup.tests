@@ -1,6 +1,6 @@
 // Events and listeners that have to be released when they're dropped, as an open file does.
 
-import emitter { Emitter }
+import emitter { Context, Emitter, Scope }
 
 type Entry = heard(Int) | event_released(Int) | listener_released(Int)
 
@@ -31,4 +31,113 @@ test "an event with a cleanup is released once every listener has heard it" {
   bus.emit(Event { number: 0 })
   bus.dispatch((edit _listener, event, edit _context) => Journal.note(:heard(event.number)))
   expect Journal.entries == [:heard(0), :heard(0), :event_released(0)]
+}
+
+type Action =
+  | emit
+  | subscribe(Bool)
+  | subscribe_in_scope
+  | replace_scope
+  | unsubscribe_self
+  | give_up
+
+// What's done before a dispatch, its limit, and what each call of its handler does.
+data Run { actions: List<Action>, limit: u8?, reactions: List<List<Action>> }
+data GaveUp {}
+
+type User { scope: Scope, events_made: Int = 0, listeners_made: Int = 0, calls: Int = 0 }
+
+fn User.next_event(edit self) -> Event {
+  @events_made += 1
+  Event { number: @events_made - 1 }
+}
+
+fn User.next_listener(edit self) -> Listener {
+  @listeners_made += 1
+  Listener { number: @listeners_made - 1 }
+}
+
+fn User.act(edit self, edit bus: Bus, action: Action) {
+  match action {
+    :emit => bus.emit(@next_event())
+    :subscribe(once) => bus.subscribe(@next_listener(), once: once)
+    :subscribe_in_scope => bus.subscribe_in(@scope, @next_listener())
+    :replace_scope => {
+      bus.end_scope(@scope)
+      @scope = bus.open_scope()
+    }
+    :unsubscribe_self | :give_up => {}
+  }
+}
+
+fn User.handle(edit self, event: Event, edit context: Context<Event, Listener>, run: Run) {
+  Journal.note(:heard(event.number))
+  @calls += 1
+  for action in run.reactions.get(@calls - 1) else return {
+    match action {
+      :emit => context.emit(@next_event())
+      :subscribe(once) => context.subscribe(@next_listener(), once: once)
+      :subscribe_in_scope => context.subscribe_in(@scope, @next_listener())
+      :replace_scope => {
+        context.end_scope(@scope)
+        @scope = context.open_scope()
+      }
+      :unsubscribe_self => context.unsubscribe(context.subscription)
+      :give_up => fail GaveUp {}
+    }
+  }
+}
+
+fn User.dispatch(edit self, edit bus: Bus, run: Run) {
+  @calls = 0
+  if run.limit is some(limit) {
+    _ = bus.dispatch_at_most(Int(limit % 4), (edit _listener, event, edit context) => {
+      @handle(event, edit context, run)
+    })
+  } else {
+    bus.dispatch((edit _listener, event, edit context) => @handle(event, edit context, run))
+  }
+}
+
+// Checks that events are heard only between the previous one's release and their own, and that
+// nothing is released twice. Returns how many events and listeners have been released.
+fn count_releases(entries: [Entry]) -> (Int, Int) {
+  var events = 0, listeners = Set<Int>()
+  for entry in entries {
+    match entry {
+      :heard(number) => expect number == events
+      :event_released(number) => {
+        expect number == events
+        events += 1
+      }
+      :listener_released(number) => expect listeners.add(number)
+    }
+  }
+
+  (events, listeners.size)
+}
+
+test "each event and listener is released once, when the emitter is done with it" (
+  runs: List<Run>,
+) {
+  var bus = Bus.new(wants)
+  var user = User { scope: bus.open_scope() }
+  for run in runs {
+    for action in [Action.subscribe_in_scope, :emit] + run.actions { user.act(edit bus, action) }
+    user.dispatch(edit bus, run) catch GaveUp(_) {}
+
+    (events, listeners) = count_releases(Journal.entries)
+    expect events == user.events_made - bus.queued_count()
+    expect listeners == user.listeners_made - bus.subscription_count()
+  }
+
+  // Dropping the emitter releases the rest, in no particular order.
+  _ = take bus
+  for number in 0..user.events_made {
+    expect Journal.entries.count(entry => entry == :event_released(number)) == 1
+  }
+
+  for number in 0..user.listeners_made {
+    expect Journal.entries.count(entry => entry == :listener_released(number)) == 1
+  }
 }
