@@ -18,8 +18,9 @@ pub type Emitter<Event: Owned, Listener: Owned> {
   internal readonly wants: fn(Listener, Event) -> Bool,
   internal readonly state: State<Event, Listener>,
 }
-  // Between deliveries, every subscription has its listener.
+  // Between deliveries, every subscription has its listener, and the queue has all its events.
   claim every subscription: Subscription { not @state.has_lent(subscription) }
+  claim @state.holds_current_event()
   claim every pub method { identical(@wants, old @wants) }
 
   // Each call keeps what the State's methods do. proved.stet has the claims for a dispatch.
@@ -40,12 +41,17 @@ pub type Emitter<Event: Owned, Listener: Owned> {
 pub unique type Context<Event: Owned, Listener: Owned> {
   pub readonly subscription: Subscription,  // The subscription of the listener that's being called.
   internal readonly state: State<Event, Listener>,
+  internal readonly event: ProofOnly<Event?>,  // The event that's being delivered.
 }
+  // The round doesn't move on while a handler runs.
+  claim @event is not none and identical(@event, @state.current_event())
   claim every other: Subscription {
     if @state.has_lent(other) { other == @subscription }
   }
 
-  claim every pub method { @subscription == old @subscription }
+  claim every pub method {
+    @subscription == old @subscription and identical(@event, old @event)
+  }
 
   // Each call keeps what the State's methods do.
   claim every pub method {
@@ -215,27 +221,32 @@ fn Emitter.deliver<Event: Owned, Listener: Owned, E>(
   handle: fn(edit Listener, Event, edit Context<Event, Listener>) fails E,
 ) fails E {
   var delivery = @state.begin_delivery(subscription)
-  var context = Context { subscription, state: replace(edit @state, State.new()) }
-  handle(edit delivery.listener, delivery.event.value, edit context) catch e {
-    @take_back(context, delivery)
+  var context = Context {
+    subscription,
+    state: replace(edit @state, State.new()),
+    event: proof_only(some(delivery.event)),
+  }
+
+  handle(edit delivery.listener, delivery.event, edit context) catch e {
+    @state = take_back(context, delivery)
     fail e
   }
 
-  @take_back(context, delivery)
+  @state = take_back(context, delivery)
 }
 
-// Takes back the state and the listener that were lent to a handler.
-fn Emitter.take_back(
-  edit self,
+// Returns the state that was lent to a handler, with the listener and the event back in it.
+fn take_back<Event: Owned, Listener: Owned>(
   take context: Context<Event, Listener>,
   take delivery: Delivery<Event, Listener>,
-) {
+) -> State<Event, Listener> {
   if context.subscription != delivery.subscription {
     panic("a handler swapped its Context with another emitter's")
   }
 
-  @state = take context.state
-  @state.end_delivery(delivery)
+  var returned = take context.state
+  returned.end_delivery(delivery)
+  returned
 }
 
 // Adds an event to the back of the queue, so it waits for the rounds of all earlier ones.

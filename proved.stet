@@ -33,6 +33,7 @@ fn follow(
   edit context: Context<Int, Listener>,
 ) -> Bool {
   claim context.subscription == old context.subscription
+  claim identical(context.event, old context.event)
   claim context.state.keeps_calls(old context.state)
 
   actions = script.pop() else return true
@@ -208,8 +209,6 @@ fn paused_steps(edit bus: Bus, edit handler: Handler, limits: [Size]) {
       invariant identical(handler, all_steps.after(done).handler)
       invariant is_level_with(bus, all_steps.after(done).bus)
 
-      // Both runs are about to take the same step.
-      prove identical(advanced(bus), advanced(all_steps.after(done).bus))
       if not step(edit bus, edit handler) { return }
       spec done += 1
     }
@@ -228,12 +227,12 @@ fn paused_steps(edit bus: Bus, edit handler: Handler, limits: [Size]) {
 // A pause looks for the next delivery, which may drop some finished rounds early. That makes no
 // difference, because the next step would begin by dropping them.
 spec fn is_level_with(bus: Bus, unpaused: Bus) -> Bool {
-  identical(bus, unpaused) or identical(some(bus), advanced(unpaused))
+  identical(looked_ahead(bus), looked_ahead(unpaused))
 }
 
 // The result is optional so that a proof needn't show that this returns.
-fn advanced(bus: Bus) -> Bus? {
+fn looked_ahead(bus: Bus) -> (Bus, Subscription?)? {
   var next = copy bus
-  _ = next.advance()
-  next
+  due = next.advance()
+  (next, due)
 }

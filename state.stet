@@ -34,7 +34,7 @@ type Subscriber<Listener: Owned> {
 }
 
 type Queued<Event: Owned> {
-  event: Frozen<Event>,  // A Delivery shares it, so that it's never copied.
+  event: Event?,  // This is none only while a Delivery holds the event.
   audience: Int,  // How many subscriptions had been made when it was emitted. Later ones miss it.
 }
 
@@ -64,10 +64,13 @@ pub type State<Event: Owned, Listener: Owned> {
     }
   }
 
-  // The queue holds the latest events, in the order that they were emitted.
+  // The queue holds the latest events, in the order that they were emitted. The first is lent to
+  // each Delivery, so it's the Emitter that claims to have that one back.
   claim @queue.size <= @history.emitted.size
-  claim every i in 0..@queue.size {
-    identical(@queue[i].event.value, @history.emitted[@round() + i])
+  claim every i in 1..@queue.size { @holds_event(i) }
+
+  claim every pub method except [begin_delivery, end_delivery] {
+    if (old self).holds_current_event() { @holds_current_event() }
   }
 
   // Calls go by event, then by priority, and then by subscription order. So none is repeated, and
@@ -112,12 +115,12 @@ pub type State<Event: Owned, Listener: Owned> {
 
   claim every pub method { @revives_nothing(old self) }
 
-// One call of a handler. It holds the listener, so that the handler can edit both that and the
-// State.
+// One call of a handler. It holds the listener and the event, so that the handler can use those
+// while it edits the State.
 pub data Delivery<Event: Owned, Listener: Owned> {
   subscription: Subscription,
   listener: Listener,
-  event: Frozen<Event>,
+  event: Event,
 }
 
 pub fn State.new() -> State<Event, Listener> {
@@ -328,7 +331,7 @@ pub fn State.emit(edit self, take event: Event) {
   claim never panics
 
   @history = proof_only(History { ..@history, emitted: @history.emitted + [event] })
-  @queue.push_back(Queued { event: Frozen.of(event), audience: @subscriptions_made })
+  @queue.push_back(Queued { event, audience: @subscriptions_made })
 }
 
 // The event goes to the back of the queue, and everyone who's subscribed now gets a turn.
@@ -367,11 +370,14 @@ pub fn State.advance(edit self, wants: fn(Listener, Event) -> Bool) -> Subscript
   claim terminates
 
   while not @queue.is_empty() {
+    invariant if (old self).holds_current_event() { @holds_current_event() }
     decreases @queue.size
 
     if @next_in_round(wants) is some(rank) { return Subscription { rank } }
-    @queue.pop_front()
+    spec before = self
+    _ = @queue.pop_front()
     @last_called = none
+    prove every i in 0..@queue.size { before.holds_event(i + 1) and @holds_event(i) }
   }
 
   none
@@ -389,12 +395,13 @@ fn State.next_in_round(self, wants: fn(Listener, Event) -> Bool) -> Rank? {
   }
 
   queued = try @queue.first()
+  event = try queued.event  // An Emitter is proved to hold it, as it does every listener.
   everyone = @subscribers.iter()
   waiting = if @last_called is some(rank) { everyone.greater_than(rank) } else { everyone }
   for entry in waiting {
     if entry.key.1 < queued.audience
         and entry.value.listener is some(listener)
-        and wants(listener, queued.event.value) {
+        and wants(listener, event) {
       return entry.key
     }
   }
@@ -408,13 +415,14 @@ pub fn State.begin_delivery(edit self, subscription: Subscription) -> Delivery<E
 
   claim @is_after_begin_delivery(old self, call)
   claim result.subscription == subscription and (old self).is_subscribed(subscription)
-  claim identical(result.event.value, @history.emitted[call.round])
+  claim if (old self).holds_current_event() { identical(some(result.event), @current_event()) }
   claim identical(some(result.listener), (old self).subscriber(subscription)?.listener)
 
-  queued = @queue.first() else panic("advance finds an event")
+  edit queued = @queue.first() else panic("advance finds an event")
   has_had_turn = @last_called is some(rank) and subscription.rank <= rank
   if has_had_turn or subscription.rank.1 >= queued.audience { panic("advance finds a turn") }
 
+  event = queued.event.take() else panic("deliveries don't overlap")
   @last_called = subscription.rank
   edit subscriber = @subscribers.get(subscription.rank) else panic("advance finds a subscriber")
   listener = subscriber.listener.take() else panic("deliveries don't overlap")
@@ -422,7 +430,7 @@ pub fn State.begin_delivery(edit self, subscription: Subscription) -> Delivery<E
   // This comes before the call, so that nothing the handler does can lead to a second one.
   if subscriber.once { _ = @unsubscribe(subscription) }
   @history = proof_only(History { ..@history, calls: @history.calls + [call] })
-  Delivery { subscription, listener, event: queued.event }
+  Delivery { subscription, listener, event }
 }
 
 // The call is recorded, its turn and the earlier ones are over, and a one-shot subscription has
@@ -444,11 +452,13 @@ pub spec fn State.is_after_begin_delivery(
     }
 }
 
-// Puts the listener back, unless its subscription has ended.
+// Puts the event back, and the listener too unless its subscription has ended.
 pub fn State.end_delivery(edit self, take delivery: Delivery<Event, Listener>) {
   claim @is_after_end_delivery(old self, old delivery.subscription, old delivery.listener)
-  claim never panics
+  claim if identical(some(old delivery.event), @current_event()) { @holds_current_event() }
 
+  edit queued = @queue.first() else panic("a round outlasts its deliveries")
+  queued.event = take delivery.event
   if edit @subscribers.get(delivery.subscription.rank) is some(subscriber) {
     subscriber.listener = take delivery.listener
   }
@@ -490,6 +500,20 @@ spec fn Subscription.precedes(self, other: Subscription) -> Bool {
 // The round of the event at the front of the queue.
 pub spec fn State.round(self) -> Int { @history.emitted.size - @queue.size }
 
+// The event of that round, or none if the queue is empty.
+pub spec fn State.current_event(self) -> Event? { @history.emitted.get(@round()) }
+
+// Whether that event is at the front of the queue, and not away in a Delivery.
+pub spec fn State.holds_current_event(self) -> Bool {
+  if @queue.size > 0 { @holds_event(0) }
+}
+
+spec fn State.holds_event(self, position: Int) -> Bool {
+  @queue.get(position) is some(queued)
+    and queued.event is some(event)
+    and identical(some(event), @history.emitted.get(@round() + position))
+}
+
 // Whether a call's turn has gone by.
 spec fn State.is_past(self, call: Call) -> Bool {
   if call.round != @round() { return call.round < @round() }
@@ -509,7 +533,8 @@ pub spec fn State.is_due(self, call: Call, wants: fn(Listener, Event) -> Bool) -
   @is_waiting(call)
     and @subscriber(call.subscription) is some(found)
     and found.listener is some(listener)
-    and wants(listener, @queue[call.round - @round()].event.value)
+    and @queue[call.round - @round()].event is some(event)
+    and wants(listener, event)
 }
 
 // Whether a call is the first of those that are due.
@@ -577,8 +602,9 @@ pub spec fn State.keeps_scopes(self, before: State<Event, Listener>) -> Bool {
   every scope: Scope { @is_open(scope) == before.is_open(scope) }
 }
 
+// Whether the same events are queued, since those are always the latest that were emitted.
 pub spec fn State.keeps_events(self, before: State<Event, Listener>) -> Bool {
-  identical(@queue, before.queue) and identical(@history.emitted, before.history.emitted)
+  @queue.size == before.queue.size and identical(@history.emitted, before.history.emitted)
 }
 
 pub spec fn State.keeps_calls(self, before: State<Event, Listener>) -> Bool {
