@@ -5,6 +5,7 @@ pub module
 
 must only panic explicitly
 
+import sorted
 import ./state { Delivery, State }
 
 pub type Subscription = state.Subscription
@@ -81,6 +82,7 @@ pub fn Emitter.subscribe(
   once: Bool = false,
 ) -> ignorable Subscription {
   claim @state.is_after_subscribe(old @state, listener, priority, once, none, result)
+  claim never panics except [state.out_of_numbers, sorted.SortedMap.count_one_more]
 
   @state.subscribe(listener, priority, once, scope: none)
 }
@@ -89,6 +91,7 @@ pub fn Emitter.subscribe(
 // Returns false if it had already ended.
 pub fn Emitter.unsubscribe(edit self, subscription: Subscription) -> ignorable Bool {
   claim @state.is_after_unsubscribe(old @state, subscription, result)
+  claim never panics
 
   @state.unsubscribe(subscription)
 }
@@ -117,6 +120,7 @@ pub fn Emitter.listener(self, subscription: Subscription) -> read Listener? {
 // Starts a group of subscriptions that can be ended together. It takes memory until it's ended.
 pub fn Emitter.open_scope(edit self) -> Scope {
   claim @state.is_after_open_scope(old @state, result)
+  claim never panics except [state.out_of_numbers]
 
   @state.open_scope()
 }
@@ -137,12 +141,15 @@ pub fn Emitter.subscribe_in(
     @state.is_after_subscribe(old @state, listener, priority, once, scope, result)
   }
 
+  claim never panics except [state.out_of_numbers, sorted.SortedMap.count_one_more]
+
   @state.subscribe_in(scope, listener, priority, once)
 }
 
 // Ends a scope and all of its subscriptions at once. Returns false if it had already ended.
 pub fn Emitter.end_scope(edit self, scope: Scope) -> ignorable Bool {
   claim @state.is_after_end_scope(old @state, scope, result)
+  claim never panics
 
   @state.end_scope(scope)
 }
@@ -156,6 +163,7 @@ pub fn Emitter.is_open(self, scope: Scope) -> Bool {
 // Adds an event to the queue. Nobody hears it until a dispatch.
 pub fn Emitter.emit(edit self, take event: Event) {
   claim @state.is_after_emit(old @state, event)
+  claim never panics
 
   @state.emit(event)
 }
