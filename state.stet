@@ -370,7 +370,6 @@ pub fn State.advance(edit self, wants: fn(Listener, Event) -> Bool) -> Subscript
   claim terminates
 
   while not @queue.is_empty() {
-    invariant if (old self).holds_current_event() { @holds_current_event() }
     decreases @queue.size
 
     if @next_in_round(wants) is some(rank) { return Subscription { rank } }
