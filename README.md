@@ -67,11 +67,13 @@ A handler can make those calls on its `Context`, where `context.subscription` is
 - A handler can edit its listener, which keeps the change. `wants` is asked when a listener's turn comes, so it sees that change.
 - A one-shot subscription ends just before its listener is called. An event that it doesn't want doesn't use it up.
 - If a handler fails, so does the dispatch. That delivery counts and what it did stays done, and the next dispatch starts with the one after it.
+- An event or a listener may have a cleanup, as an open file does. An event is dropped when a dispatch moves past its round, and a listener when its subscription has ended and it isn't being called.
 - An emitter is a plain value, so you can copy it as a snapshot if its events and listeners can be copied.
-- A `Subscription` or a `Scope` can be compared with `==`, and be the key of a Map or a Set. It belongs to the emitter that made it, and another emitter may mistake it for one of its own.
+- A `Subscription` or a `Scope` can be compared with `==`, and be the key of a Map or a Set. It belongs to the emitter that made it, and another emitter may mistake it for one of its own. So may a snapshot that was taken before it was made, so when you go back to a snapshot, discard the ones made since.
+- A handler may dispatch another emitter, but mustn't `swap` the two Contexts. That panics if their subscriptions are unequal, and otherwise mixes up the two emitters.
 
 ## Costs
-Each event asks `wants` of every listener, so a round takes time in proportion to the number of listeners. Subscriptions are kept in a sorted map, so adding, ending or calling one takes a lookup or a few, and no scan. In test/large.stet, a listener that declines costs about 1 ns and a delivery under 0.1 µs. A million one-shot listeners are subscribed and called in just over a second.
+Each event goes past every listener, even those that subscribed too late to hear it, so a round takes time in proportion to the number of listeners. A delivery limit counts only the calls of your handler, and not that search. Subscriptions are kept in a sorted map, so adding, ending or calling one takes a lookup or a few, and no scan. In test/large.stet, a listener that declines costs about 1 ns and a delivery under 0.1 µs. A million one-shot listeners are subscribed and called in just over a second.
 
 ## What's proved
 Of the order of deliveries:
@@ -85,6 +87,7 @@ Of the calls that emit, subscribe and end things, on both an `Emitter` and a `Co
 - `subscribe` and `subscribe_in` add the listener that you gave, last among its priority. `subscribe_in` fails exactly when its scope isn't open, and then changes nothing.
 - Unsubscribing ends just that subscription, and ending a scope ends exactly the subscriptions that were made in it. Both return whether there was anything to end.
 - None of them changes any other subscription, scope or queued event. `is_subscribed`, `is_open`, `listener` and the counts report that same state.
+- None of them panics, unless a count of subscriptions or scopes overflows.
 
 Of a dispatch:
 - It calls your handler exactly once for each delivery, with that delivery's listener, event and subscription.
@@ -102,5 +105,6 @@ Of a dispatch:
 ## What's only tested
 - Whole runs that mix pauses, failures and calls between dispatches. Each step of those is proved, and tests/model.tests compares generated runs with a plain model.
 - Events and listeners that can't be copied, and copying an emitter.
-- That the package works from another project. test/importer.sh runs tests/ and the example above in one.
+- That those with a cleanup are released exactly once, and on time. tests/cleanup.tests checks generated runs.
+- That the package works from another project. test/importer.sh runs tests/ and the example above in one, and checks that the package leaves it nothing to prove.
 - That it copes with a million listeners or events, in test/large.stet. That prints the times under Costs, but doesn't check them.
