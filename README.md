@@ -69,7 +69,7 @@ A handler can make those calls on its `Context`, where `context.subscription` is
 - If a handler fails, so does the dispatch. That delivery counts and what it did stays done, and the next dispatch starts with the one after it.
 - An event or a listener may have a cleanup, as an open file does. An event is dropped when a dispatch moves past its round, and a listener when its subscription has ended and it isn't being called.
 - An emitter is a plain value, so you can copy it as a snapshot if its events and listeners can be copied.
-- A `Subscription` or a `Scope` can be compared with `==`, and be the key of a Map or a Set. It belongs to the emitter that made it, and another emitter may mistake it for one of its own. So may a snapshot that was taken before it was made, so when you go back to a snapshot, discard the ones made since.
+- A `Subscription` or a `Scope` can be compared with `==`, be the key of a Map or a Set, and be printed, as in `subscription 3 at priority 0` or `scope 1`. It belongs to the emitter that made it, and another emitter may mistake it for one of its own. So may a snapshot that was taken before it was made, so when you go back to a snapshot, discard the ones made since.
 - A handler may dispatch another emitter, but mustn't `swap` the two Contexts. That panics if their subscriptions are unequal, and otherwise mixes up the two emitters.
 
 ## Costs

@@ -11,6 +11,11 @@ pub type Subscription { rank: Rank }
 
 pub Subscription is Equal
 
+// Two emitters can give out one number at different priorities, so this shows both.
+Subscription is Shown {
+  fn text(self) -> Text { "subscription {@rank.1} at priority {-1 - @rank.0}" }
+}
+
 // A subscription's place in every round, lowest first. It's made of the priority, reversed, and the
 // number of subscriptions that were made before this one.
 type Rank = (Int, Int)
@@ -19,6 +24,10 @@ type Rank = (Int, Int)
 pub type Scope { number: Int }
 
 pub Scope is Equal
+
+Scope is Shown {
+  fn text(self) -> Text { "scope {@number}" }
+}
 
 // A listener couldn't be subscribed, because its scope had already ended.
 pub data ScopeEnded {}

@@ -226,6 +226,29 @@ test "subscriptions and scopes can be compared, and used as keys" {
   expect Set.of([first, second, first]).size == 2
 }
 
+type Notice = joined(Subscription) | opened(Scope)
+
+test "an event that holds a subscription or a scope can be printed" {
+  var bus = Bus.new(wants)
+  notices = [Notice.joined(bus.subscribe(named("a"), priority: 5)), :opened(bus.open_scope())]
+  expect "{notices}" == "[joined(subscription 0 at priority 5), opened(scope 0)]"
+}
+
+test "subscriptions and scopes print alike only if they're equal, even from two emitters" (
+  priorities: List<Int>,
+) {
+  var notices = List<Notice>()
+  for first in [0, Int.min_value(), Int.max_value()] {
+    var bus = Bus.new(wants)
+    for priority in [first] + priorities {
+      notices.push(:joined(bus.subscribe(named("a"), priority)))
+      notices.push(:opened(bus.open_scope()))
+    }
+  }
+
+  expect Set.of(notices.map(notice => "{notice}")).size == Set.of(notices).size
+}
+
 // Makes up to `limit` deliveries of a cascade that never ends, since "a" emits the next number.
 fn cascade(edit bus: Bus, limit: Size) -> Text {
   var log = List<Text>()
