@@ -1,0 +1,33 @@
+// Keeps a value for each subscription. The general ones are kept apart from those with topics, so
+// that a round can go through them without passing the others.
+
+import sorted { SortedMap }
+
+// A subscription's place in every round, lowest first. It's made of the priority, reversed, and a
+// number that's higher than those of all earlier subscriptions.
+pub type Rank = (Int, Int)
+
+pub type Roster<Value: Owned> {
+  pub readonly general: SortedMap<Rank, Value>,
+  pub readonly topical: Map<Rank, Value>,  // These are only ever looked up, so they need no order.
+}
+
+pub fn Roster.new() -> Roster<Value> { Roster { general: SortedMap.new(), topical: Map() } }
+
+pub fn Roster.count(self) -> Size { @general.size + @topical.size }
+
+pub fn Roster.has(self, rank: Rank) -> Bool { @general.has(rank) or @topical.has(rank) }
+
+pub fn Roster.get(self, rank: Rank) -> edit Value? {
+  if @topical.has(rank) { return @topical.get(rank) }
+  @general.get(rank)
+}
+
+// Adds a rank that isn't there yet.
+pub fn Roster.add(edit self, rank: Rank, take value: Value, is_topical: Bool) {
+  if is_topical { @topical[rank] = value } else { _ = @general.put(rank, value) }
+}
+
+pub fn Roster.remove(edit self, rank: Rank) -> Value? {
+  @topical.swap_remove(rank) else @general.remove(rank)
+}
