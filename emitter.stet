@@ -15,9 +15,10 @@ pub type ScopeEnded = state.ScopeEnded
 // How a dispatch with a limit ended. `:paused` means that another delivery is due.
 pub type Outcome = finished | paused
 
-pub type Emitter<Event: Owned, Listener: Owned> {
+// A program that uses no topics can leave out `Topic`.
+pub type Emitter<Event: Owned, Listener: Owned, Topic: Key + Copy = ()> {
   internal readonly wants: fn(Listener, Event) -> Bool,
-  internal readonly state: State<Event, Listener>,
+  internal readonly state: State<Event, Listener, Topic>,
 }
   // Between deliveries, every subscription has its listener, and the queue has all its events.
   claim every subscription: Subscription { not @state.has_lent(subscription) }
@@ -39,9 +40,9 @@ pub type Emitter<Event: Owned, Listener: Owned> {
 
 // What a handler may do to the emitter that's calling it. It has no `dispatch`, so rounds can't
 // nest, and it's unique, so a handler can't keep a copy and rewind to it.
-pub unique type Context<Event: Owned, Listener: Owned> {
+pub unique type Context<Event: Owned, Listener: Owned, Topic: Key + Copy = ()> {
   pub readonly subscription: Subscription,  // The subscription of the listener that's being called.
-  internal readonly state: State<Event, Listener>,
+  internal readonly state: State<Event, Listener, Topic>,
   internal readonly event: ProofOnly<Event?>,  // The event that's being delivered.
 }
   // The round doesn't move on while a handler runs.
@@ -66,7 +67,7 @@ pub unique type Context<Event: Owned, Listener: Owned> {
 
 // Returns an emitter with no listeners. A listener gets only the events for which `wants` is true,
 // and it's asked when that listener's turn comes.
-pub fn Emitter.new(take wants: fn(Listener, Event) -> Bool) -> Emitter<Event, Listener> {
+pub fn Emitter.new(take wants: fn(Listener, Event) -> Bool) -> Emitter<Event, Listener, Topic> {
   claim identical(result.wants, wants) and result.state.is_new()
 
   Emitter { wants, state: State.new() }
@@ -74,17 +75,21 @@ pub fn Emitter.new(take wants: fn(Listener, Event) -> Bool) -> Emitter<Event, Li
 
 // Adds a listener for the events that are emitted from now on. A higher priority is called first,
 // and equal priorities are called in the order that they subscribed. With `once`, the subscription
-// ends just before the listener's first call.
+// ends just before the listener's first call. With a list of `topics`, even an empty one, it's
+// offered only the events on topics that it follows. With none it's general, and is offered all.
 pub fn Emitter.subscribe(
   edit self,
   take listener: Listener,
   priority: Int = 0,
   once: Bool = false,
+  topics: [Topic]? = none,
 ) -> ignorable Subscription {
+  from topics
+
   claim @state.is_after_subscribe(old @state, listener, priority, once, none, result)
   claim never panics except [state.out_of_numbers, sorted.SortedMap.count_one_more]
 
-  @state.subscribe(listener, priority, once, scope: none)
+  @state.subscribe(listener, priority, once, scope: none, topics)
 }
 
 // Ends a subscription at once, so its listener doesn't get even the events that are already queued.
@@ -117,6 +122,19 @@ pub fn Emitter.listener(self, subscription: Subscription) -> read Listener? {
   @state.listener(subscription)
 }
 
+pub fn Emitter.is_following(self, subscription: Subscription, topic: Topic) -> Bool {
+  claim result == @state.is_following(subscription, topic)
+
+  @state.is_following(subscription, topic)
+}
+
+// Returns how many subscriptions follow a topic. General ones follow none.
+pub fn Emitter.follower_count(self, topic: Topic) -> Size {
+  claim result == @state.follower_count(topic)
+
+  @state.follower_count(topic)
+}
+
 // Starts a group of subscriptions that can be ended together. It takes memory until it's ended.
 pub fn Emitter.open_scope(edit self) -> Scope {
   claim @state.is_after_open_scope(old @state, result)
@@ -133,7 +151,10 @@ pub fn Emitter.subscribe_in(
   take listener: Listener,
   priority: Int = 0,
   once: Bool = false,
+  topics: [Topic]? = none,
 ) -> ignorable Subscription fails ScopeEnded {
+  from topics
+
   claim fails == not (old @state).is_open(scope)
   claim if fails {
     identical(@state, old @state)
@@ -143,7 +164,7 @@ pub fn Emitter.subscribe_in(
 
   claim never panics except [state.out_of_numbers, sorted.SortedMap.count_one_more]
 
-  @state.subscribe_in(scope, listener, priority, once)
+  @state.subscribe_in(scope, listener, priority, once, topics)
 }
 
 // Ends a scope and all of its subscriptions at once. Returns false if it had already ended.
@@ -160,12 +181,15 @@ pub fn Emitter.is_open(self, scope: Scope) -> Bool {
   @state.is_open(scope)
 }
 
-// Adds an event to the queue. Nobody hears it until a dispatch.
-pub fn Emitter.emit(edit self, take event: Event) {
+// Adds an event to the queue, for the general listeners and the followers of any of its topics.
+// Nobody hears it until a dispatch.
+pub fn Emitter.emit(edit self, take event: Event, topics: [Topic] = []) {
+  from topics
+
   claim @state.is_after_emit(old @state, event)
   claim never panics
 
-  @state.emit(event)
+  @state.emit(event, topics)
 }
 
 // Returns how many events are queued, including one that's partway through its round.
@@ -178,9 +202,9 @@ pub fn Emitter.queued_count(self) -> Size {
 // Calls `handle` for each event and each listener that wants it, until the queue is empty. If
 // `handle` fails, so does this. That delivery still counts and what it did stays done, so the next
 // dispatch starts with the one after it.
-pub fn Emitter.dispatch<Event: Owned, Listener: Owned, E>(
+pub fn Emitter.dispatch<Event: Owned, Listener: Owned, Topic: Key + Copy, E>(
   edit self,
-  handle: fn(edit Listener, Event, edit Context<Event, Listener>) fails E,
+  handle: fn(edit Listener, Event, edit Context<Event, Listener, Topic>) fails E,
 ) fails E {
   claim if succeeds { @queued_count() == 0 }
 
@@ -189,10 +213,10 @@ pub fn Emitter.dispatch<Event: Owned, Listener: Owned, E>(
 
 // Works as `dispatch` does, but calls `handle` at most `limit` times. It may pause midway through a
 // round, and the next dispatch carries on exactly where it stopped.
-pub fn Emitter.dispatch_at_most<Event: Owned, Listener: Owned, E>(
+pub fn Emitter.dispatch_at_most<Event: Owned, Listener: Owned, Topic: Key + Copy, E>(
   edit self,
   limit: Size,
-  handle: fn(edit Listener, Event, edit Context<Event, Listener>) fails E,
+  handle: fn(edit Listener, Event, edit Context<Event, Listener, Topic>) fails E,
 ) -> Outcome fails E {
   claim Emitter.deliver.calls.size <= limit
   claim if succeeds and result is :paused { Emitter.deliver.calls.size == limit }
@@ -210,9 +234,9 @@ pub fn Emitter.dispatch_at_most<Event: Owned, Listener: Owned, E>(
 
 // Makes the delivery that's due next, or returns false if there's none. Most of its claims are on
 // `step`, in proved.stet, since they have to name what the handler saw.
-internal fn Emitter.deliver_next<Event: Owned, Listener: Owned, E>(
+internal fn Emitter.deliver_next<Event: Owned, Listener: Owned, Topic: Key + Copy, E>(
   edit self,
-  handle: fn(edit Listener, Event, edit Context<Event, Listener>) fails E,
+  handle: fn(edit Listener, Event, edit Context<Event, Listener, Topic>) fails E,
 ) -> Bool fails E {
   claim if succeeds and not result { @queued_count() == 0 }
 
@@ -223,10 +247,10 @@ internal fn Emitter.deliver_next<Event: Owned, Listener: Owned, E>(
 
 internal fn Emitter.advance(edit self) -> Subscription? { @state.advance(@wants) }
 
-fn Emitter.deliver<Event: Owned, Listener: Owned, E>(
+fn Emitter.deliver<Event: Owned, Listener: Owned, Topic: Key + Copy, E>(
   edit self,
   subscription: Subscription,
-  handle: fn(edit Listener, Event, edit Context<Event, Listener>) fails E,
+  handle: fn(edit Listener, Event, edit Context<Event, Listener, Topic>) fails E,
 ) fails E {
   var delivery = @state.begin_delivery(subscription)
   var context = Context {
@@ -244,10 +268,10 @@ fn Emitter.deliver<Event: Owned, Listener: Owned, E>(
 }
 
 // Returns the state that was lent to a handler, with the listener and the event back in it.
-fn take_back<Event: Owned, Listener: Owned>(
-  take context: Context<Event, Listener>,
+fn take_back<Event: Owned, Listener: Owned, Topic: Key + Copy>(
+  take context: Context<Event, Listener, Topic>,
   take delivery: Delivery<Event, Listener>,
-) -> State<Event, Listener> {
+) -> State<Event, Listener, Topic> {
   if context.subscription != delivery.subscription {
     panic("a handler swapped its Context with another emitter's")
   }
@@ -258,10 +282,12 @@ fn take_back<Event: Owned, Listener: Owned>(
 }
 
 // Adds an event to the back of the queue, so it waits for the rounds of all earlier ones.
-pub fn Context.emit(edit self, take event: Event) {
+pub fn Context.emit(edit self, take event: Event, topics: [Topic] = []) {
+  from topics
+
   claim @state.is_after_emit(old @state, event)
 
-  @state.emit(event)
+  @state.emit(event, topics)
 }
 
 // The rest work as the Emitter's methods do, and take effect at once.
@@ -271,10 +297,13 @@ pub fn Context.subscribe(
   take listener: Listener,
   priority: Int = 0,
   once: Bool = false,
+  topics: [Topic]? = none,
 ) -> ignorable Subscription {
+  from topics
+
   claim @state.is_after_subscribe(old @state, listener, priority, once, none, result)
 
-  @state.subscribe(listener, priority, once, scope: none)
+  @state.subscribe(listener, priority, once, scope: none, topics)
 }
 
 pub fn Context.unsubscribe(edit self, subscription: Subscription) -> ignorable Bool {
@@ -289,6 +318,18 @@ pub fn Context.is_subscribed(self, subscription: Subscription) -> Bool {
   @state.is_subscribed(subscription)
 }
 
+pub fn Context.is_following(self, subscription: Subscription, topic: Topic) -> Bool {
+  claim result == @state.is_following(subscription, topic)
+
+  @state.is_following(subscription, topic)
+}
+
+pub fn Context.follower_count(self, topic: Topic) -> Size {
+  claim result == @state.follower_count(topic)
+
+  @state.follower_count(topic)
+}
+
 pub fn Context.open_scope(edit self) -> Scope {
   claim @state.is_after_open_scope(old @state, result)
 
@@ -301,7 +342,10 @@ pub fn Context.subscribe_in(
   take listener: Listener,
   priority: Int = 0,
   once: Bool = false,
+  topics: [Topic]? = none,
 ) -> ignorable Subscription fails ScopeEnded {
+  from topics
+
   claim fails == not (old @state).is_open(scope)
   claim if fails {
     identical(@state, old @state)
@@ -309,7 +353,7 @@ pub fn Context.subscribe_in(
     @state.is_after_subscribe(old @state, listener, priority, once, scope, result)
   }
 
-  @state.subscribe_in(scope, listener, priority, once)
+  @state.subscribe_in(scope, listener, priority, once, topics)
 }
 
 pub fn Context.end_scope(edit self, scope: Scope) -> ignorable Bool {

@@ -26,6 +26,12 @@ pub fn Followers.add(edit self, rank: Rank, topic: Topic, now: Int) -> Bool {
   true
 }
 
+pub fn Followers.add_all(edit self, rank: Rank, topics: [Topic], now: Int) {
+  from topics
+
+  for topic in topics { _ = @add(rank, topic, now) }
+}
+
 // Returns false if it didn't follow the topic.
 pub fn Followers.remove(edit self, rank: Rank, topic: Topic) -> Bool {
   edit topics = @by_rank.get(rank) else return false

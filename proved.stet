@@ -7,11 +7,12 @@ import ./state { Call, State }
 
 // A listener is the list of the events that it wants.
 pub type Listener = List<Int>
+pub type Topic = Int
 
 pub type Action =
-  | emit(Int)
-  | subscribe(Listener, Int, Bool)
-  | subscribe_in(Scope, Listener, Int, Bool)
+  | emit(Int, List<Topic>)
+  | subscribe(Listener, Int, Bool, List<Topic>?)
+  | subscribe_in(Scope, Listener, Int, Bool, List<Topic>?)
   | unsubscribe(Subscription)
   | open_scope
   | end_scope(Scope)
@@ -22,7 +23,7 @@ pub data GaveUp {}
 
 fn wants(listener: Listener, event: Int) -> Bool { listener.has(event) }
 
-pub type Bus = Emitter<Int, Listener>
+pub type Bus = Emitter<Int, Listener, Topic>
 
 pub fn new_emitter() -> Bus { Emitter.new(wants) }
 
@@ -30,7 +31,7 @@ pub fn new_emitter() -> Bus { Emitter.new(wants) }
 fn follow(
   edit script: List<List<Action>>,
   edit listener: Listener,
-  edit context: Context<Int, Listener>,
+  edit context: Context<Int, Listener, Topic>,
 ) -> Bool {
   claim context.subscription == old context.subscription
   claim identical(context.event, old context.event)
@@ -39,10 +40,10 @@ fn follow(
   actions = script.pop() else return true
   for action in actions {
     match action {
-      :emit(event) => context.emit(event)
-      :subscribe(added, priority, once) => context.subscribe(added, priority, once)
-      :subscribe_in(scope, added, priority, once) => _ = context.subscribe_in(
-        scope, added, priority, once,
+      :emit(event, topics) => context.emit(event, topics)
+      :subscribe(added, priority, once, topics) => context.subscribe(added, priority, once, topics)
+      :subscribe_in(scope, added, priority, once, topics) => _ = context.subscribe_in(
+        scope, added, priority, once, topics,
       ) catch _ {}
       :unsubscribe(subscription) => context.unsubscribe(subscription)
       :open_scope => _ = context.open_scope()
@@ -67,13 +68,13 @@ pub spec data Visit {
   has_failed: Bool,
 }
 
-pub spec data Loan { listener: Listener, state: State<Int, Listener> }
+pub spec data Loan { listener: Listener, state: State<Int, Listener, Topic> }
 
 fn Handler.handle(
   edit self,
   edit listener: Listener,
   event: Int,
-  edit context: Context<Int, Listener>,
+  edit context: Context<Int, Listener, Topic>,
 ) {
   spec given = Loan { listener, state: context.state }
 
@@ -128,7 +129,7 @@ pub fn describe_step(edit bus: Bus, edit handler: Handler) -> Bool {
 }
 
 // Whether the handler got this call's listener and event, and an emitter with no other change.
-spec fn Visit.is_lent_from(self, before: State<Int, Listener>, call: Call) -> Bool {
+spec fn Visit.is_lent_from(self, before: State<Int, Listener, Topic>, call: Call) -> Bool {
   @subscription == call.subscription
     and before.emitted().get(call.round) == @event
     and before.listener(call.subscription) == @given.listener
@@ -139,7 +140,7 @@ spec fn Visit.is_lent_from(self, before: State<Int, Listener>, call: Call) -> Bo
 }
 
 // Whether all that the handler did was kept, even if it failed.
-spec fn Visit.is_kept_in(self, after: State<Int, Listener>) -> Bool {
+spec fn Visit.is_kept_in(self, after: State<Int, Listener, Topic>) -> Bool {
   after.is_after_end_delivery(@left.state, @subscription, @left.listener)
     and after.keeps_events(@left.state)
     and after.keeps_turns(@left.state)

@@ -12,6 +12,10 @@ pub type Roster<Value: Owned> {
   pub readonly topical: Map<Rank, Value>,  // These are only ever looked up, so they need no order.
 }
 
+pub spec fn Roster.is_valid(self) -> Bool {
+  @general.is_valid() and every rank, _ in @topical { not @general.has(rank) }
+}
+
 pub fn Roster.new() -> Roster<Value> { Roster { general: SortedMap.new(), topical: Map() } }
 
 pub fn Roster.count(self) -> Size { @general.size + @topical.size }

@@ -3,7 +3,8 @@
 // What a method promises is written once, in an `is_after_` function below it, since the public
 // calls in emitter.stet claim the same.
 
-import sorted { SortedMap }
+import ./followers { Followers }
+import ./roster { Rank, Roster }
 
 // Identifies one subscription. An emitter never gives out the same one twice, but nothing ties it
 // to that emitter, so don't use it with another.
@@ -15,10 +16,6 @@ pub Subscription is Equal
 Subscription is Shown {
   fn text(self) -> Text { "subscription {@rank.1} at priority {-1 - @rank.0}" }
 }
-
-// A subscription's place in every round, lowest first. It's made of the priority, reversed, and the
-// number of subscriptions that were made before this one.
-type Rank = (Int, Int)
 
 // Identifies a group of subscriptions that end together. Use it only with the emitter that made it.
 pub type Scope { number: Int }
@@ -42,28 +39,34 @@ type Subscriber<Listener: Owned> {
   scope: Scope?,
 }
 
-type Queued<Event: Owned> {
+type Queued<Event: Owned, Topic: Key + Copy> {
   event: Event?,  // This is none only while a Delivery holds the event.
-  audience: Int,  // How many subscriptions had been made when it was emitted. Later ones miss it.
+  audience: Int,  // The next number when it was emitted. Those who joined since then miss it.
+  topics: Box<Set<Topic>>?,  // The Box keeps the queue small in a program with no topics.
 }
 
-pub type State<Event: Owned, Listener: Owned> {
-  subscribers: SortedMap<Rank, Subscriber<Listener>>,
-  subscriptions_made: Int,
+pub type State<Event: Owned, Listener: Owned, Topic: Key + Copy> {
+  subscribers: Roster<Subscriber<Listener>>,
+  followers: Followers<Topic>,
+  next_number: Int,  // Each subscription takes a number, which serves as the time that it joined.
   scopes: Map<Scope, Set<Subscription>>,  // The members of each scope that hasn't ended.
   scopes_made: Int,
-  queue: Deque<Queued<Event>>,  // An event stays at the front until its round is over.
+  queue: Deque<Queued<Event, Topic>>,  // An event stays at the front until its round is over.
+  invited: List<Rank>,  // The followers who had a turn when that event reached the front, in order.
   last_called: Rank?,  // How far that round has got. A rank stays meaningful if its owner leaves.
   history: ProofOnly<History<Event>>,
 }
   claim @subscribers.is_valid()
-  claim every entry in @subscribers.entries() { entry.key.1 < @subscriptions_made }
+  claim every rank: Rank {
+    if @subscribers.has(rank) { rank.1 < @next_number }
+  }
+
   claim every scope, _ in @scopes { scope.number < @scopes_made }
 
   // A scope lists exactly the subscriptions that were made in it and haven't ended.
-  claim every entry in @subscribers.entries() {
-    if entry.value.scope is some(scope) {
-      @scopes.get(scope) is some(members) and members.has(Subscription { rank: entry.key })
+  claim every rank: Rank {
+    if @subscribers.get(rank) is some(found) and found.scope is some(scope) {
+      @scopes.get(scope) is some(members) and members.has(Subscription { rank })
     }
   }
 
@@ -104,15 +107,17 @@ pub type State<Event: Owned, Listener: Owned> {
     if @history.one_shots.has(call.subscription) { not @is_subscribed(call.subscription) }
   }
 
-  claim every call in @history.calls { call.subscription.number() < @subscriptions_made }
-  claim every subscription in @history.one_shots { subscription.number() < @subscriptions_made }
-  claim every entry in @subscribers.entries() {
-    entry.value.once == @history.one_shots.has(Subscription { rank: entry.key })
+  claim every call in @history.calls { call.subscription.number() < @next_number }
+  claim every subscription in @history.one_shots { subscription.number() < @next_number }
+  claim every rank: Rank {
+    if @subscribers.get(rank) is some(found) {
+      found.once == @history.one_shots.has(Subscription { rank })
+    }
   }
 
   // Only an emission adds turns, and only a delivery, the end of a round or the end of a
   // subscription takes any away.
-  claim every i in 0..@queue.size { @queue[i].audience <= @subscriptions_made }
+  claim every i in 0..@queue.size { @queue[i].audience <= @next_number }
   claim every pub method except [emit, advance, begin_delivery] { @keeps_turns(old self) }
 
   // No call rewrites the history, changes the queue, or opens or ends a scope, unless that's its
@@ -132,15 +137,17 @@ pub data Delivery<Event: Owned, Listener: Owned> {
   event: Event,
 }
 
-pub fn State.new() -> State<Event, Listener> {
+pub fn State.new() -> State<Event, Listener, Topic> {
   claim result.is_new()
 
   State {
-    subscribers: SortedMap.new(),
-    subscriptions_made: 0,
+    subscribers: Roster.new(),
+    followers: Followers.new(),
+    next_number: 0,
     scopes: Map(),
     scopes_made: 0,
     queue: Deque(),
+    invited: [],
     last_called: none,
     history: proof_only(History { emitted: [], one_shots: [], calls: [] }),
   }
@@ -164,10 +171,10 @@ pub fn State.queued_count(self) -> Size {
 }
 
 pub fn State.subscription_count(self) -> Size {
-  claim result == @subscribers.entries().size
+  claim result == @subscribers.general.entries().size + @subscribers.topical.size
 
-  proof @subscribers.size_counts_entries()
-  @subscribers.size
+  proof @subscribers.general.size_counts_entries()
+  @subscribers.count()
 }
 
 pub fn State.is_subscribed(self, subscription: Subscription) -> Bool {
@@ -182,6 +189,12 @@ pub fn State.is_open(self, scope: Scope) -> Bool {
   @scopes.has(scope)
 }
 
+pub fn State.is_following(self, subscription: Subscription, topic: Topic) -> Bool {
+  @followers.since(subscription.rank, topic) is not none
+}
+
+pub fn State.follower_count(self, topic: Topic) -> Size { @followers.count(topic) }
+
 pub fn State.listener(self, subscription: Subscription) -> read Listener? {
   claim identical(result, @subscriber(subscription)?.listener)
 
@@ -195,15 +208,18 @@ pub fn State.subscribe(
   priority: Int,
   once: Bool,
   scope: Scope?,
+  topics: [Topic]?,
 ) -> Subscription {
+  from topics
   require if scope is some(chosen) { @is_open(chosen) }
 
   claim @is_after_subscribe(old self, listener, priority, once, scope, result)
 
   // Unlike -priority, this can't overflow.
-  rank = (-1 - priority, @subscriptions_made)
-  @subscriptions_made = @subscriptions_made.checked_add(1) else out_of_numbers()
-  _ = @subscribers.put(rank, Subscriber { listener, once, scope })
+  rank = (-1 - priority, @next_number)
+  @next_number = @next_number.checked_add(1) else out_of_numbers()
+  @subscribers.add(rank, Subscriber { listener, once, scope }, is_topical: topics is not none)
+  if topics is some(list) { @followers.add_all(rank, list, now: rank.1) }
   if scope is some(chosen) { @scopes[chosen].add(Subscription { rank }) }
   if once {
     @history =
@@ -222,7 +238,10 @@ pub fn State.subscribe_in(
   take listener: Listener,
   priority: Int,
   once: Bool,
+  topics: [Topic]?,
 ) -> Subscription fails ScopeEnded {
+  from topics
+
   claim fails == not (old self).is_open(scope)
   claim if fails {
     identical(self, old self)
@@ -231,12 +250,12 @@ pub fn State.subscribe_in(
   }
 
   if not @is_open(scope) { fail ScopeEnded {} }
-  @subscribe(listener, priority, once, scope)
+  @subscribe(listener, priority, once, scope, topics)
 }
 
 pub spec fn State.is_after_subscribe(
   self,
-  before: State<Event, Listener>,
+  before: State<Event, Listener, Topic>,
   listener: Listener,
   priority: Int,
   once: Bool,
@@ -254,6 +273,7 @@ pub fn State.unsubscribe(edit self, subscription: Subscription) -> Bool {
   claim never panics
 
   subscriber = @subscribers.remove(subscription.rank) else return false
+  @followers.forget(subscription.rank)
   if subscriber.scope is some(scope) {
     edit members = @scopes.get(scope) else panic("a scope outlasts its members")
     members.swap_remove(subscription)
@@ -264,7 +284,7 @@ pub fn State.unsubscribe(edit self, subscription: Subscription) -> Bool {
 
 pub spec fn State.is_after_unsubscribe(
   self,
-  before: State<Event, Listener>,
+  before: State<Event, Listener, Topic>,
   subscription: Subscription,
   was_subscribed: Bool,
 ) -> Bool {
@@ -283,7 +303,11 @@ pub fn State.open_scope(edit self) -> Scope {
   scope
 }
 
-pub spec fn State.is_after_open_scope(self, before: State<Event, Listener>, scope: Scope) -> Bool {
+pub spec fn State.is_after_open_scope(
+  self,
+  before: State<Event, Listener, Topic>,
+  scope: Scope,
+) -> Bool {
   @is_open(scope)
     and not before.is_open(scope)
     and not before.has_scope_ended(scope)
@@ -306,11 +330,8 @@ pub fn State.end_scope(edit self, scope: Scope) -> Bool {
       }
     }
 
-    invariant every entry in @subscribers.entries() {
-      identical((old @subscribers).get(entry.key), some(entry.value))
-    }
-
     _ = @subscribers.remove(member.rank)
+    @followers.forget(member.rank)
   }
 
   true
@@ -318,7 +339,7 @@ pub fn State.end_scope(edit self, scope: Scope) -> Bool {
 
 pub spec fn State.is_after_end_scope(
   self,
-  before: State<Event, Listener>,
+  before: State<Event, Listener, Topic>,
   scope: Scope,
   was_open: Bool,
 ) -> Bool {
@@ -335,16 +356,28 @@ pub spec fn State.is_after_end_scope(
     }
 }
 
-pub fn State.emit(edit self, take event: Event) {
+pub fn State.emit(edit self, take event: Event, topics: [Topic]) {
+  from topics
+
   claim @is_after_emit(old self, event)
   claim never panics
 
   @history = proof_only(History { ..@history, emitted: @history.emitted + [event] })
-  @queue.push_back(Queued { event, audience: @subscriptions_made })
+  distinct = if topics.is_empty() { none } else { some(Box.of(Set.of(topics))) }
+  queued = Queued { event, audience: @next_number, topics: distinct }
+  if @queue.is_empty() { @invited = queued.invitations(@followers) }
+  @queue.push_back(queued)
+}
+
+// Merges the followers of an event's topics. That's done once for each round, since an event may
+// have too many topics to look at each for every delivery. Nobody can gain a turn afterward.
+fn Queued.invitations(self, followers: Followers<Topic>) -> List<Rank> {
+  topics = @topics else return []
+  followers.of_any(topics, @audience)
 }
 
 // The event goes to the back of the queue, and everyone who's subscribed now gets a turn.
-pub spec fn State.is_after_emit(self, before: State<Event, Listener>, event: Event) -> Bool {
+pub spec fn State.is_after_emit(self, before: State<Event, Listener, Topic>, event: Event) -> Bool {
   identical(@history.emitted, before.history.emitted + [event])
     and @queue.size == before.queue.size + 1
     and identical(@subscribers, before.subscribers)
@@ -385,6 +418,7 @@ pub fn State.advance(edit self, wants: fn(Listener, Event) -> Bool) -> Subscript
     spec before = self
     _ = @queue.pop_front()
     @last_called = none
+    @invited = if @queue.first() is some(next) { next.invitations(@followers) } else { [] }
     prove every i in 0..@queue.size { before.holds_event(i + 1) and @holds_event(i) }
   }
 
@@ -404,10 +438,40 @@ fn State.next_in_round(self, wants: fn(Listener, Event) -> Bool) -> Rank? {
 
   queued = try @queue.first()
   event = try queued.event  // An Emitter is proved to hold it, as it does every listener.
-  everyone = @subscribers.iter()
-  waiting = if @last_called is some(rank) { everyone.greater_than(rank) } else { everyone }
-  for entry in waiting {
-    if entry.key.1 < queued.audience
+  topics =
+    queued.topics else return @next_general(wants, event, queued.audience, @last_called, none)
+
+  // General listeners go between the followers, so that nobody is asked ahead of its turn.
+  var passed = @last_called
+  start = if passed is some(last) { @invited.partition_point(rank => rank <= last) } else { 0 }
+  for rank in @invited[start..] {
+    if @next_general(wants, event, queued.audience, passed, rank) is some(found) { return found }
+    if @followers.follows_any(rank, topics, queued.audience)
+        and @subscribers.get(rank)?.listener is some(listener)
+        and wants(listener, event) {
+      return rank
+    }
+
+    passed = rank
+  }
+
+  @next_general(wants, event, queued.audience, passed, none)
+}
+
+// Returns the first general listener between two ranks that has a turn and wants the event.
+fn State.next_general(
+  self,
+  wants: fn(Listener, Event) -> Bool,
+  event: Event,
+  audience: Int,
+  after: Rank?,
+  before: Rank?,
+) -> Rank? {
+  everyone = @subscribers.general.iter()
+  later = if after is some(rank) { everyone.greater_than(rank) } else { everyone }
+  between = if before is some(rank) { later.less_than(rank) } else { later }
+  for entry in between {
+    if entry.key.1 < audience
         and entry.value.listener is some(listener)
         and wants(listener, event) {
       return entry.key
@@ -445,7 +509,7 @@ pub fn State.begin_delivery(edit self, subscription: Subscription) -> Delivery<E
 // ended.
 pub spec fn State.is_after_begin_delivery(
   self,
-  before: State<Event, Listener>,
+  before: State<Event, Listener, Topic>,
   call: Call,
 ) -> Bool {
   @history.calls == before.history.calls + [call]
@@ -474,7 +538,7 @@ pub fn State.end_delivery(edit self, take delivery: Delivery<Event, Listener>) {
 
 pub spec fn State.is_after_end_delivery(
   self,
-  before: State<Event, Listener>,
+  before: State<Event, Listener, Topic>,
   subscription: Subscription,
   listener: Listener,
 ) -> Bool {
@@ -566,7 +630,7 @@ spec fn State.subscriber(self, subscription: Subscription) -> Subscriber<Listene
 
 // Whether a subscription is gone, and too old to be given out again.
 pub spec fn State.has_ended(self, subscription: Subscription) -> Bool {
-  subscription.number() < @subscriptions_made and not @is_subscribed(subscription)
+  subscription.number() < @next_number and not @is_subscribed(subscription)
 }
 
 spec fn State.has_scope_ended(self, scope: Scope) -> Bool {
@@ -578,23 +642,31 @@ pub spec fn State.has_lent(self, subscription: Subscription) -> Bool {
   @subscriber(subscription) is some(found) and found.listener is none
 }
 
-spec fn State.keeps_others(self, before: State<Event, Listener>, changed: Subscription) -> Bool {
+spec fn State.keeps_others(
+  self,
+  before: State<Event, Listener, Topic>,
+  changed: Subscription,
+) -> Bool {
   every other: Subscription {
     other == changed or identical(@subscriber(other), before.subscriber(other))
   }
 }
 
-spec fn State.keeps_other_scopes(self, before: State<Event, Listener>, changed: Scope) -> Bool {
+spec fn State.keeps_other_scopes(
+  self,
+  before: State<Event, Listener, Topic>,
+  changed: Scope,
+) -> Bool {
   every other: Scope { other == changed or @is_open(other) == before.is_open(other) }
 }
 
 // Whether one subscription was added, which was never given out before, and the rest were left
 // alone.
-spec fn State.adds_only(self, before: State<Event, Listener>, added: Subscription) -> Bool {
+spec fn State.adds_only(self, before: State<Event, Listener, Topic>, added: Subscription) -> Bool {
   not before.is_subscribed(added)
     and not before.has_ended(added)
-    and added.number() == before.subscriptions_made
-    and @subscriptions_made == before.subscriptions_made + 1
+    and added.number() == before.next_number
+    and @next_number == before.next_number + 1
     and @keeps_others(before, added)
 }
 
@@ -606,28 +678,28 @@ spec fn State.goes_last_among(self, priority: Int, added: Subscription) -> Bool 
   }
 }
 
-pub spec fn State.keeps_scopes(self, before: State<Event, Listener>) -> Bool {
+pub spec fn State.keeps_scopes(self, before: State<Event, Listener, Topic>) -> Bool {
   every scope: Scope { @is_open(scope) == before.is_open(scope) }
 }
 
 // Whether the same events are queued, since those are always the latest that were emitted.
-pub spec fn State.keeps_events(self, before: State<Event, Listener>) -> Bool {
+pub spec fn State.keeps_events(self, before: State<Event, Listener, Topic>) -> Bool {
   @queue.size == before.queue.size and identical(@history.emitted, before.history.emitted)
 }
 
-pub spec fn State.keeps_calls(self, before: State<Event, Listener>) -> Bool {
+pub spec fn State.keeps_calls(self, before: State<Event, Listener, Topic>) -> Bool {
   @history.calls == before.history.calls
 }
 
 // Whether the same turns are waiting, apart from those of the subscriptions that have ended.
-pub spec fn State.keeps_turns(self, before: State<Event, Listener>) -> Bool {
+pub spec fn State.keeps_turns(self, before: State<Event, Listener, Topic>) -> Bool {
   every call: Call {
     @is_waiting(call) == (before.is_waiting(call) and @is_subscribed(call.subscription))
   }
 }
 
 // Whether all that had ended still has, and each subscription is still on the terms it was made on.
-pub spec fn State.revives_nothing(self, before: State<Event, Listener>) -> Bool {
+pub spec fn State.revives_nothing(self, before: State<Event, Listener, Topic>) -> Bool {
   (every scope: Scope {
     if before.has_scope_ended(scope) { @has_scope_ended(scope) }
   })
@@ -642,6 +714,6 @@ pub spec fn State.revives_nothing(self, before: State<Event, Listener>) -> Bool 
     }
 }
 
-pub spec fn State.keeps_subscribers(self, before: State<Event, Listener>) -> Bool {
+pub spec fn State.keeps_subscribers(self, before: State<Event, Listener, Topic>) -> Bool {
   identical(@subscribers, before.subscribers)
 }
