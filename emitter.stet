@@ -122,6 +122,20 @@ pub fn Emitter.listener(self, subscription: Subscription) -> read Listener? {
   @state.listener(subscription)
 }
 
+// Follows a topic, for the events that are emitted from now on. Returns false and changes nothing
+// if the subscription already follows it, is general or has ended.
+pub fn Emitter.follow(edit self, subscription: Subscription, topic: Topic) -> ignorable Bool {
+  from topic
+
+  @state.follow(subscription, topic)
+}
+
+// Leaves a topic at once, so the events that are already queued no longer come by it, even if it's
+// followed again. The subscription outlasts its last topic. Returns false if it didn't follow it.
+pub fn Emitter.leave(edit self, subscription: Subscription, topic: Topic) -> ignorable Bool {
+  @state.leave(subscription, topic)
+}
+
 pub fn Emitter.is_following(self, subscription: Subscription, topic: Topic) -> Bool {
   claim result == @state.is_following(subscription, topic)
 
@@ -316,6 +330,16 @@ pub fn Context.is_subscribed(self, subscription: Subscription) -> Bool {
   claim result == @state.is_subscribed(subscription)
 
   @state.is_subscribed(subscription)
+}
+
+pub fn Context.follow(edit self, subscription: Subscription, topic: Topic) -> ignorable Bool {
+  from topic
+
+  @state.follow(subscription, topic)
+}
+
+pub fn Context.leave(edit self, subscription: Subscription, topic: Topic) -> ignorable Bool {
+  @state.leave(subscription, topic)
 }
 
 pub fn Context.is_following(self, subscription: Subscription, topic: Topic) -> Bool {

@@ -14,6 +14,8 @@ pub type Action =
   | subscribe(Listener, Int, Bool, List<Topic>?)
   | subscribe_in(Scope, Listener, Int, Bool, List<Topic>?)
   | unsubscribe(Subscription)
+  | follow(Subscription, Topic)
+  | leave(Subscription, Topic)
   | open_scope
   | end_scope(Scope)
   | change_listener(Listener)
@@ -28,7 +30,7 @@ pub type Bus = Emitter<Int, Listener, Topic>
 pub fn new_emitter() -> Bus { Emitter.new(wants) }
 
 // Each call of the handler uses up one list of actions. Returns false if it gives up.
-fn follow(
+fn act_out(
   edit script: List<List<Action>>,
   edit listener: Listener,
   edit context: Context<Int, Listener, Topic>,
@@ -46,6 +48,8 @@ fn follow(
         scope, added, priority, once, topics,
       ) catch _ {}
       :unsubscribe(subscription) => context.unsubscribe(subscription)
+      :follow(subscription, topic) => context.follow(subscription, topic)
+      :leave(subscription, topic) => context.leave(subscription, topic)
       :open_scope => _ = context.open_scope()
       :end_scope(scope) => context.end_scope(scope)
       :change_listener(changed) => listener = changed
@@ -78,7 +82,7 @@ fn Handler.handle(
 ) {
   spec given = Loan { listener, state: context.state }
 
-  has_failed = not follow(edit @script, edit listener, edit context)
+  has_failed = not act_out(edit @script, edit listener, edit context)
   spec left = Loan { listener, state: context.state }
   spec visit = Visit { subscription: context.subscription, event, given, left, has_failed }
   @visits = proof_only(@visits + [visit])

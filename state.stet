@@ -48,7 +48,7 @@ type Queued<Event: Owned, Topic: Key + Copy> {
 pub type State<Event: Owned, Listener: Owned, Topic: Key + Copy> {
   subscribers: Roster<Subscriber<Listener>>,
   followers: Followers<Topic>,
-  next_number: Int,  // Each subscription takes a number, which serves as the time that it joined.
+  next_number: Int,  // Subscribing or following takes a number, which serves as its time.
   scopes: Map<Scope, Set<Subscription>>,  // The members of each scope that hasn't ended.
   scopes_made: Int,
   queue: Deque<Queued<Event, Topic>>,  // An event stays at the front until its round is over.
@@ -230,7 +230,9 @@ pub fn State.subscribe(
 }
 
 // This has its own function so that a claim can allow this panic and no other.
-pub fn out_of_numbers() -> never { panic("an emitter has made 2^63 subscriptions or scopes") }
+pub fn out_of_numbers() -> never {
+  panic("an emitter has made 2^63 subscriptions, follows or scopes")
+}
 
 pub fn State.subscribe_in(
   edit self,
@@ -292,6 +294,19 @@ pub spec fn State.is_after_unsubscribe(
     and not @is_subscribed(subscription)
     and (if was_subscribed { @has_ended(subscription) })
     and @keeps_others(before, subscription)
+}
+
+pub fn State.follow(edit self, subscription: Subscription, topic: Topic) -> Bool {
+  from topic
+
+  if not @subscribers.topical.has(subscription.rank) { return false }
+  if not @followers.add(subscription.rank, topic, now: @next_number) { return false }
+  @next_number = @next_number.checked_add(1) else out_of_numbers()
+  true
+}
+
+pub fn State.leave(edit self, subscription: Subscription, topic: Topic) -> Bool {
+  @followers.remove(subscription.rank, topic)
 }
 
 pub fn State.open_scope(edit self) -> Scope {

@@ -60,20 +60,26 @@ import local/emitter { Context, Emitter }
 
 fn wants(listener: Int, event: Int) -> Bool { listener == event }
 
-fn handle(edit _listener: Int, _event: Int, edit context: Context<Int, Int>) {
+fn handle(edit _listener: Int, _event: Int, edit context: Context<Int, Int, Text>) {
   scope = context.open_scope()
   _ = context.subscribe_in(scope, 3) catch _ {}
   _ = (context.is_open(scope), context.is_subscribed(context.subscription))
   context.end_scope(scope)
   context.unsubscribe(context.subscribe(4))
-  context.emit(2)
+  context.follow(context.subscription, "cellar")
+  context.leave(context.subscription, "hall")
+  _ = (context.is_following(context.subscription, "hall"), context.follower_count("hall"))
+  context.emit(2, topics: ["cellar"])
 }
 
 fn main() {
-  var bus = Emitter<Int, Int>.new(wants)
+  var bus = Emitter<Int, Int, Text>.new(wants)
   scope = bus.open_scope()
-  subscription = bus.subscribe_in(scope, 1)
-  bus.emit(1)
+  subscription = bus.subscribe_in(scope, 1, topics: ["attic"])
+  bus.follow(subscription, "hall")
+  bus.leave(subscription, "attic")
+  _ = (bus.is_following(subscription, "hall"), bus.follower_count("hall"))
+  bus.emit(1, topics: ["hall"])
   _ = bus.dispatch_at_most(1, handle)
   bus.dispatch(handle)
   _ = (bus.is_open(scope), bus.is_subscribed(subscription), bus.listener(subscription))

@@ -70,18 +70,112 @@ test "case 2: a round with topics can pause after every call" {
   }
 }
 
+test "case 2: leaving during a pause takes a turn away, and following doesn't give one" {
+  var bus = Bus.new(wants)
+  (a, d) = subscribe_six(edit bus)
+  bus.emit(1, topics: ["hero", "orc", "hero"])
+  expect hear_one(edit bus) == "C1 (paused)"
+  expect bus.leave(a, "orc") and bus.follow(d, "hero")
+  expect hear_one(edit bus) == "B1 (paused)"
+  expect hear_one(edit bus) == "E1 (finished)"
+}
+
+test "case 3: following counts only for later events, and following again loses nothing" {
+  var bus = Bus.new(wants)
+  l = bus.subscribe(named("L"), topics: ["hall"])
+  bus.emit(1, topics: ["hall"])
+  bus.emit(2, topics: ["cellar"])
+  bus.emit(3, topics: ["hall", "cellar"])
+  expect bus.follow(l, "cellar") and not bus.follow(l, "hall")
+  bus.emit(4, topics: ["cellar"])
+  expect heard(edit bus) == "L1 L3 L4"
+}
+
+test "case 4: a break loses the queued events, but not the place in the order" {
+  var bus = Bus.new(wants)
+  l = bus.subscribe(named("L"), topics: ["hall"])
+  bus.subscribe(named("M"), topics: ["hall"])
+  bus.emit(1, topics: ["hall"])
+  bus.emit(2, topics: ["hall", "cellar"])
+  expect bus.follow(l, "cellar") and bus.leave(l, "hall") and bus.follow(l, "hall")
+  bus.emit(3, topics: ["hall"])
+  expect heard(edit bus) == "M1 M2 L3 M3"
+}
+
+test "case 5: a handler changes topics midway through a round" {
+  var bus = Bus.new(wants)
+  g = bus.subscribe(named("G"), priority: 9)
+  m = bus.subscribe(named("M"), topics: ["a", "b"])
+  n = bus.subscribe(named("N"), topics: ["a"])
+  bus.emit(1, topics: ["a", "b"])
+  log = heard_with(edit bus, (name, event, edit context) => {
+    if name == "G" and event == 1 {
+      expect context.leave(m, "a") and context.leave(n, "a") and not context.follow(g, "a")
+      context.emit(2, topics: ["a"])
+      context.emit(3, topics: ["b"])
+    }
+  })
+
+  expect log == "G1 M1 G2 G3 M3"
+  expect bus.subscription_count() == 3
+  expect bus.follower_count("a") == 0 and bus.follower_count("b") == 1
+}
+
+test "case 6: a one-shot has left its topics by the time that it's called" {
+  var bus = Bus.new(wants)
+  o = bus.subscribe(named("O", :even_numbers), once: true, topics: ["a", "c"])
+  bus.emit(2, topics: ["b"])
+  bus.emit(3, topics: ["a"])
+  bus.emit(4, topics: ["a", "c"])
+  bus.emit(6, topics: ["c"])
+  log = heard_with(edit bus, (_, _, edit context) => {
+    expect context.follower_count("a") == 0 and context.follower_count("c") == 0
+    expect not context.follow(o, "b")
+  })
+
+  expect log == "O4"
+}
+
 test "case 7: ending a scope takes its subscriptions off their topics" {
   var bus = Bus.new(wants)
   scope = bus.open_scope()
   bus.subscribe_in(scope, named("P"), topics: ["a"])
-  q = bus.subscribe_in(scope, named("Q"), topics: ["a", "b"])
+  q = bus.subscribe_in(scope, named("Q"), topics: ["a"])
   bus.subscribe(named("R"), topics: ["a"])
-  expect bus.follower_count("a") == 3 and bus.is_following(q, "b")
+  expect bus.follower_count("a") == 3
+  expect bus.follow(q, "b") and bus.is_following(q, "b")
   bus.emit(1, topics: ["a", "b"])
   bus.end_scope(scope)
   expect heard(edit bus) == "R1"
   expect bus.follower_count("a") == 1 and bus.follower_count("b") == 0
   expect not bus.is_following(q, "b")
+}
+
+test "a general or ended subscription follows nothing, and can't follow or leave" {
+  var bus = Bus.new(wants)
+  ended = bus.subscribe(named("E"), topics: ["a"])
+  bus.unsubscribe(ended)
+  subscription = each(bus.subscribe(named("G")), ended)
+  expect not bus.leave(subscription, "a") and not bus.follow(subscription, "a")
+  expect not bus.is_following(subscription, "a") and bus.follower_count("a") == 0
+}
+
+test "a listener that leaves its last topic hears nothing until it follows another" {
+  var bus = Bus.new(wants)
+  scope = bus.open_scope()
+  walker = bus.subscribe_in(scope, named("W"), topics: ["hall"])
+  for event in 1..=2 { bus.emit(event, topics: ["hall"]) }
+  log = heard_with(edit bus, (_, _, edit context) => {
+    expect context.leave(context.subscription, "hall")
+    expect not context.is_following(context.subscription, "hall")
+    context.emit(3)
+  })
+
+  expect log == "W1" and bus.is_subscribed(walker)
+  expect bus.follow(walker, "cellar")
+  bus.emit(4, topics: ["cellar"])
+  expect heard(edit bus) == "W4"
+  expect bus.end_scope(scope) and not bus.is_subscribed(walker)
 }
 
 test "nobody is asked ahead of its turn, which an earlier handler may take away" {
