@@ -20,7 +20,7 @@ with Journal = Notebook {}
 unique type Event { number: Int } cleanup Journal.note(:event_released(number))
 unique type Listener { number: Int } cleanup Journal.note(:listener_released(number))
 
-type Bus = Emitter<Event, Listener>
+type Bus = Emitter<Event, Listener, Int>
 
 fn wants(listener: Listener, event: Event) -> Bool { (listener.number + event.number) % 3 != 2 }
 
@@ -35,7 +35,9 @@ test "an event with a cleanup is released once every listener has heard it" {
 
 type Action =
   | emit
+  | emit_on_topic
   | subscribe(Bool)
+  | subscribe_to_topic(Bool)
   | subscribe_in_scope
   | replace_scope
   | unsubscribe_self
@@ -60,7 +62,9 @@ fn User.next_listener(edit self) -> Listener {
 fn User.act(edit self, edit bus: Bus, action: Action) {
   match action {
     :emit => bus.emit(@next_event())
+    :emit_on_topic => bus.emit(@next_event(), topics: [0])
     :subscribe(once) => bus.subscribe(@next_listener(), once: once)
+    :subscribe_to_topic(once) => bus.subscribe(@next_listener(), once: once, topics: [0])
     :subscribe_in_scope => bus.subscribe_in(@scope, @next_listener())
     :replace_scope => {
       bus.end_scope(@scope)
@@ -70,13 +74,15 @@ fn User.act(edit self, edit bus: Bus, action: Action) {
   }
 }
 
-fn User.handle(edit self, event: Event, edit context: Context<Event, Listener>, run: Run) {
+fn User.handle(edit self, event: Event, edit context: Context<Event, Listener, Int>, run: Run) {
   Journal.note(:heard(event.number))
   @calls += 1
   for action in run.reactions.get(@calls - 1) else return {
     match action {
       :emit => context.emit(@next_event())
+      :emit_on_topic => context.emit(@next_event(), topics: [0])
       :subscribe(once) => context.subscribe(@next_listener(), once: once)
+      :subscribe_to_topic(once) => context.subscribe(@next_listener(), once: once, topics: [0])
       :subscribe_in_scope => context.subscribe_in(@scope, @next_listener())
       :replace_scope => {
         context.end_scope(@scope)

@@ -3,23 +3,34 @@
 import emitter { Context, Emitter, Scope, Subscription }
 import random
 
-type Topic = red | blue
+// A listener wants the events of one color or of any, whatever their topics.
+type Color = red | blue
+type Topic = hall | cellar | attic
 type Priority = Int where -1 <= it <= 1
 
 // Events and listeners are numbered in the order that they're made.
-data Event { number: Int, topic: Topic }
-data Listener { number: Int, topic: Topic?, calls: Int = 0 }
+data Event { number: Int, color: Color }
+data Listener { number: Int, color: Color?, calls: Int = 0 }
 data Call { listener: Int, event: Int, earlier_calls: Int }
 
 // A u16 picks one of the subscriptions or scopes made so far, whether or not it has ended.
-data Request { topic: Topic?, priority: Priority, once: Bool, scope: u16? }
-type Action = emit(Topic) | subscribe(Request) | unsubscribe(u16) | open_scope | end_scope(u16)
+data Request { color: Color?, priority: Priority, once: Bool, scope: u16?, topics: List<Topic>? }
+
+type Action =
+  | emit(Color, List<Topic>)
+  | subscribe(Request)
+  | unsubscribe(u16)
+  | follow(u16, Topic)
+  | leave(u16, Topic)
+  | open_scope
+  | end_scope(u16)
 
 // What the handler does in one call.
 data Reaction { actions: List<Action>, is_failure: Bool }
 data Failure {}
 
-// What ending a subscription or a scope returned, and whether it was live before and after.
+// What a call returned, and whether its subscription or scope was live, or its topic followed,
+// before and after.
 data Answer { before: Bool, returned: Bool, after: Bool }
 
 type Step = act(Action) | dispatch | dispatch_at_most(u8)
@@ -28,9 +39,19 @@ fn pick(choice: u16, count: Int) -> Int? {
   if count == 0 { none } else { Int(choice) % count }
 }
 
-// The model writes down every listener's turn as soon as an event is emitted.
-data Member { request: Request, scope: Int?, is_live: Bool = true, calls: Int = 0 }
-data Turn { event: Event, member: Int }
+// The model writes down every listener's turn as soon as an event is emitted, with the event's
+// topics that it follows then. Leaving one crosses it off.
+data Member {
+  request: Request,
+  scope: Int?,
+  topics: Set<Topic>,
+  is_live: Bool = true,
+  calls: Int = 0,
+}
+
+data Turn { event: Event, member: Int, topics: Set<Topic> }
+
+fn Member.follows(self, topic: Topic) -> Bool { @is_live and @topics.has(topic) }
 
 data Model {
   members: List<Member> = [],
@@ -39,14 +60,20 @@ data Model {
   events_made: Int = 0,
   log: List<Call> = [],
   answers: List<Answer> = [],
+  counts: List<Int> = [],  // How many followed a topic, after each call of `follow` or `leave`.
 }
 
 fn Model.act(edit self, action: Action) {
   match action {
-    :emit(topic) => {
+    :emit(color, topics) => {
       numbers = List.filled_by(@members.size, number => number)
       for member in numbers.sorted_by(number => -@members[number].request.priority) {
-        @turns.push_back(Turn { event: Event { number: @events_made, topic }, member })
+        followed = Set.of(topics).intersection(@members[member].topics)
+        @turns.push_back(Turn {
+          event: Event { number: @events_made, color },
+          member,
+          topics: followed,
+        })
       }
 
       @events_made += 1
@@ -54,11 +81,28 @@ fn Model.act(edit self, action: Action) {
     :subscribe(request) => {
       scope = if request.scope is some(choice) { pick(choice, @is_open.size) } else { none }
       if scope is some(number) and not @is_open[number] { return }
-      @members.push(Member { request, scope })
+      @members.push(Member { request, scope, topics: Set.of(request.topics else []) })
     }
     :unsubscribe(choice) => if pick(choice, @members.size) is some(number) {
       @answer(@members[number].is_live)
       @members[number].is_live = false
+    }
+    :follow(choice, topic) => if pick(choice, @members.size) is some(number) {
+      edit member = @members[number]
+      before = member.follows(topic)
+      can_follow = member.is_live and member.request.topics is not none
+      if can_follow { member.topics.add(topic) }
+      @answers.push(Answer { before, returned: can_follow and not before, after: can_follow })
+      @counts.push(@follower_count(topic))
+    }
+    :leave(choice, topic) => if pick(choice, @members.size) is some(number) {
+      @answer(@members[number].follows(topic))
+      @members[number].topics.swap_remove(topic)
+      for i in 0..@turns.size {
+        if @turns[i].member == number { @turns[i].topics.swap_remove(topic) }
+      }
+
+      @counts.push(@follower_count(topic))
     }
     :open_scope => @is_open.push(true)
     :end_scope(choice) => if pick(choice, @is_open.size) is some(number) {
@@ -75,9 +119,15 @@ fn Model.answer(edit self, was_live: Bool) {
   @answers.push(Answer { before: was_live, returned: was_live, after: false })
 }
 
+fn Model.follower_count(self, topic: Topic) -> Int {
+  @members.count(member => member.follows(topic))
+}
+
 fn Model.is_due(self, turn: Turn) -> Bool {
   member = @members[turn.member]
-  member.is_live and (member.request.topic is none or member.request.topic == turn.event.topic)
+  member.is_live
+    and (member.request.topics is none or not turn.topics.is_empty())
+    and (member.request.color is none or member.request.color == turn.event.color)
 }
 
 fn Model.dispatch(edit self, limit: Int?, reactions: [Reaction]) -> Text {
@@ -105,35 +155,50 @@ data User {
   events_made: Int = 0,
   log: List<Call> = [],
   answers: List<Answer> = [],
+  counts: List<Int> = [],  // How many followed a topic, after each call of `follow` or `leave`.
 }
 
-type Bus = Emitter<Event, Listener>
+type Bus = Emitter<Event, Listener, Topic>
 
 fn wants(listener: Listener, event: Event) -> Bool {
-  (listener.topic else event.topic) == event.topic
+  (listener.color else event.color) == event.color
 }
 
 fn picked<T: Plain>(choice: u16?, items: [T]) -> T? { items[try pick(try choice, items.size)] }
 
-fn User.next_event(edit self, topic: Topic) -> Event {
+fn User.next_event(edit self, color: Color) -> Event {
   @events_made += 1
-  Event { number: @events_made - 1, topic }
+  Event { number: @events_made - 1, color }
 }
 
 fn User.act(edit self, edit bus: Bus, action: Action) {
   match action {
-    :emit(topic) => bus.emit(@next_event(topic))
-    :subscribe(Request { topic, priority, once, scope }) => {
-      listener = Listener { number: @subscriptions.size, topic }
+    :emit(color, topics) => bus.emit(@next_event(color), topics)
+    :subscribe(Request { color, priority, once, scope, topics }) => {
+      listener = Listener { number: @subscriptions.size, color }
       @subscriptions.push(match picked(scope, @scopes) {
-        some(chosen) => bus.subscribe_in(chosen, listener, priority, once) catch _ { return }
-        none => bus.subscribe(listener, priority, once)
+        some(chosen) => bus.subscribe_in(chosen, listener, priority, once, topics) catch _ {
+          return
+        }
+        none => bus.subscribe(listener, priority, once, topics)
       })
     }
     :unsubscribe(choice) => if picked(choice, @subscriptions) is some(it) {
       before = bus.is_subscribed(it)
       returned = bus.unsubscribe(it)
       @answers.push(Answer { before, returned, after: bus.is_subscribed(it) })
+    }
+    :follow(choice, topic) => if picked(choice, @subscriptions) is some(it) {
+      before = bus.is_following(it, topic)
+      returned = bus.follow(it, topic)
+      @answers.push(Answer { before, returned, after: bus.is_following(it, topic) })
+      @counts.push(bus.follower_count(topic))
+    }
+    :leave(choice, topic) => if picked(choice, @subscriptions) is some(it) {
+      before = bus.is_following(it, topic)
+      returned = bus.leave(it, topic)
+      @answers.push(Answer { before, returned, after: bus.is_following(it, topic) })
+      @counts.push(bus.follower_count(topic))
     }
     :open_scope => @scopes.push(bus.open_scope())
     :end_scope(choice) => if picked(choice, @scopes) is some(scope) {
@@ -144,20 +209,34 @@ fn User.act(edit self, edit bus: Bus, action: Action) {
   }
 }
 
-fn User.react(edit self, edit context: Context<Event, Listener>, action: Action) {
+fn User.react(edit self, edit context: Context<Event, Listener, Topic>, action: Action) {
   match action {
-    :emit(topic) => context.emit(@next_event(topic))
-    :subscribe(Request { topic, priority, once, scope }) => {
-      listener = Listener { number: @subscriptions.size, topic }
+    :emit(color, topics) => context.emit(@next_event(color), topics)
+    :subscribe(Request { color, priority, once, scope, topics }) => {
+      listener = Listener { number: @subscriptions.size, color }
       @subscriptions.push(match picked(scope, @scopes) {
-        some(chosen) => context.subscribe_in(chosen, listener, priority, once) catch _ { return }
-        none => context.subscribe(listener, priority, once)
+        some(chosen) => context.subscribe_in(chosen, listener, priority, once, topics) catch _ {
+          return
+        }
+        none => context.subscribe(listener, priority, once, topics)
       })
     }
     :unsubscribe(choice) => if picked(choice, @subscriptions) is some(it) {
       before = context.is_subscribed(it)
       returned = context.unsubscribe(it)
       @answers.push(Answer { before, returned, after: context.is_subscribed(it) })
+    }
+    :follow(choice, topic) => if picked(choice, @subscriptions) is some(it) {
+      before = context.is_following(it, topic)
+      returned = context.follow(it, topic)
+      @answers.push(Answer { before, returned, after: context.is_following(it, topic) })
+      @counts.push(context.follower_count(topic))
+    }
+    :leave(choice, topic) => if picked(choice, @subscriptions) is some(it) {
+      before = context.is_following(it, topic)
+      returned = context.leave(it, topic)
+      @answers.push(Answer { before, returned, after: context.is_following(it, topic) })
+      @counts.push(context.follower_count(topic))
     }
     :open_scope => @scopes.push(context.open_scope())
     :end_scope(choice) => if picked(choice, @scopes) is some(scope) {
@@ -172,7 +251,7 @@ fn User.handle(
   edit self,
   edit listener: Listener,
   event: Event,
-  edit context: Context<Event, Listener>,
+  edit context: Context<Event, Listener, Topic>,
   reactions: [Reaction],
 ) {
   if context.subscription != @subscriptions[listener.number] { panic("the wrong subscription") }
@@ -222,10 +301,19 @@ fn expect_agreement(steps: [Step], reactions: [Reaction]) -> Int {
     }
 
     expect bus.subscription_count() == model.members.count(member => member.is_live)
+    for topic in Topic.all {
+      expect bus.follower_count(topic) == model.follower_count(topic)
+    }
+  }
+
+  for topic in Topic.all {
+    expect user.subscriptions.map(it => bus.is_following(it, topic))
+      == model.members.map(it => it.follows(topic))
   }
 
   expect user.log == model.log
   expect user.answers == model.answers
+  expect user.counts == model.counts
   expect user.subscriptions.map(it => bus.listener(it)?.calls)
     == model.members.map(it => if it.is_live { some(it.calls) } else { none })
   expect user.subscriptions.map(it => bus.is_subscribed(it)) == model.members.map(it => it.is_live)
@@ -237,22 +325,34 @@ test "it agrees with the model" (steps: List<Step>, reactions: List<Reaction>) {
   _ = expect_agreement(steps + [Step.dispatch], reactions)
 }
 
-fn random_request(edit rng: random.Rng) -> Request {
+fn random_topics(edit rng: random.Rng) -> List<Topic> {
+  List.filled_by(rng.below(4), _ => Topic.all[rng.below(3)])
+}
+
+fn random_request(edit rng: random.Rng, has_topics: Bool) -> Request {
   Request {
-    topic: [none, some(Topic.red), some(Topic.blue)][rng.below(3)],
+    color: [none, some(Color.red), some(Color.blue)][rng.below(3)],
     priority: rng.below(3) - 1,
     once: rng.below(4) == 0,
     scope: if rng.below(3) == 0 { u16(rng.below(65_536)) } else { none },
+    topics: if has_topics and rng.below(4) > 0 { random_topics(edit rng) } else { none },
   }
 }
 
-fn random_action(edit rng: random.Rng) -> Action {
-  match rng.below(12) {
-    0..=3 => :emit(Topic.all[rng.below(2)])
-    4..=7 => :subscribe(random_request(edit rng))
+fn random_move(edit rng: random.Rng) -> Action {
+  (choice, topic) = (u16(rng.below(65_536)), Topic.all[rng.below(3)])
+  if rng.below(2) == 0 { :follow(choice, topic) } else { :leave(choice, topic) }
+}
+
+fn random_action(edit rng: random.Rng, has_topics: Bool) -> Action {
+  match rng.below(if has_topics { 24 } else { 12 }) {
+    0..=3 => :emit(Color.all[rng.below(2)], if has_topics { random_topics(edit rng) } else { [] })
+    4..=7 => :subscribe(random_request(edit rng, has_topics))
     8 | 9 => :unsubscribe(u16(rng.below(65_536)))
     10 => :open_scope
-    else => :end_scope(u16(rng.below(65_536)))
+    11 => :end_scope(u16(rng.below(65_536)))
+    12..=15 => :emit(Color.all[rng.below(2)], random_topics(edit rng))
+    else => random_move(edit rng)
   }
 }
 
@@ -260,19 +360,39 @@ fn random_action(edit rng: random.Rng) -> Action {
 // of a SortedMap's blocks.
 test "it agrees with the model over a long run" {
   var rng = random.new(each(0..4))
+  has_topics = each(false, true)
   var steps = List.filled(4, Step.act(:open_scope))
-  for _ in 0..each(10, 1200) { steps.push(:act(:subscribe(random_request(edit rng)))) }
+  for _ in 0..each(10, 1200) {
+    steps.push(:act(:subscribe(random_request(edit rng, has_topics))))
+  }
+
   for _ in 0..100 {
-    steps.push(:act(random_action(edit rng)))
+    steps.push(:act(random_action(edit rng, has_topics)))
     steps.push(:dispatch_at_most(u8(rng.below(8))))
   }
 
   reactions = List.filled_by(200, _ => Reaction {
-    actions: List.filled_by(rng.below(3), _ => random_action(edit rng)),
+    actions: List.filled_by(rng.below(3), _ => random_action(edit rng, has_topics)),
     is_failure: rng.below(20) == 0,
   })
 
   expect expect_agreement(steps + List.filled(30, Step.dispatch), reactions) > 200
+}
+
+// With few listeners and a backlog of events, following and leaving often change who has a turn.
+test "it agrees with the model while a few listeners move between topics" {
+  var rng = random.new(each(0..100))
+  var steps =
+    List.filled_by(4, _ => Step.act(:subscribe(random_request(edit rng, has_topics: true))))
+  for _ in 0..60 {
+    steps.push(:act(:emit(Color.all[rng.below(2)], random_topics(edit rng))))
+    steps.push(:act(random_move(edit rng)))
+    steps.push(:dispatch_at_most(u8(rng.below(2))))
+  }
+
+  reactions =
+    List.filled_by(100, _ => Reaction { actions: [random_move(edit rng)], is_failure: false })
+  _ = expect_agreement(steps + [Step.dispatch], reactions)
 }
 
 test "pausing anywhere gives the same sequence as never pausing" (
@@ -283,7 +403,9 @@ test "pausing anywhere gives the same sequence as never pausing" (
 ) {
   var bus = Bus.new(wants), user = User {}
   for request in requests { user.act(edit bus, :subscribe(request)) }
-  for action in actions + [Action.emit(:red), Action.emit(:blue)] { user.act(edit bus, action) }
+  for action in actions + [Action.emit(:red, [:hall, :attic]), Action.emit(:blue, [])] {
+    user.act(edit bus, action)
+  }
 
   var paused_bus = copy bus, paused_user = copy user
   for limit in limits {
