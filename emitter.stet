@@ -18,7 +18,11 @@ pub type Outcome = finished | paused
 // A program that uses no topics can leave out `Topic`.
 pub type Emitter<Event: Owned, Listener: Owned, Topic: Key + Copy = ()> {
   internal readonly wants: fn(Listener, Event) -> Bool,
-  internal readonly state: State<Event, Listener, Topic>,
+  internal readonly state: Box<State<Event, Listener, Topic>>,
+
+  // An empty State, which stands in while a handler has the real one. With the Boxes, that makes a
+  // delivery swap two pointers. Moving a whole State, and making an empty one, is much slower.
+  spare: Box<State<Event, Listener, Topic>>? = none,
 }
   // Between deliveries, every subscription has its listener, and the queue has all its events.
   claim every subscription: Subscription { not @state.has_lent(subscription) }
@@ -42,7 +46,7 @@ pub type Emitter<Event: Owned, Listener: Owned, Topic: Key + Copy = ()> {
 // nest, and it's unique, so a handler can't keep a copy and rewind to it.
 pub unique type Context<Event: Owned, Listener: Owned, Topic: Key + Copy = ()> {
   pub readonly subscription: Subscription,  // The subscription of the listener that's being called.
-  internal readonly state: State<Event, Listener, Topic>,
+  internal readonly state: Box<State<Event, Listener, Topic>>,
   internal readonly event: ProofOnly<Event?>,  // The event that's being delivered.
 }
   // The round doesn't move on while a handler runs.
@@ -70,7 +74,7 @@ pub unique type Context<Event: Owned, Listener: Owned, Topic: Key + Copy = ()> {
 pub fn Emitter.new(take wants: fn(Listener, Event) -> Bool) -> Emitter<Event, Listener, Topic> {
   claim identical(result.wants, wants) and result.state.is_new()
 
-  Emitter { wants, state: State.new() }
+  Emitter { wants, state: Box.of(State.new()) }
 }
 
 // Adds a listener for the events that are emitted from now on. A higher priority is called first,
@@ -269,23 +273,23 @@ fn Emitter.deliver<Event: Owned, Listener: Owned, Topic: Key + Copy, E>(
   var delivery = @state.begin_delivery(subscription)
   var context = Context {
     subscription,
-    state: replace(edit @state, State.new()),
+    state: replace(edit @state, @spare.take() else Box.of(State.new())),
     event: proof_only(some(delivery.event)),
   }
 
   handle(edit delivery.listener, delivery.event, edit context) catch e {
-    @state = take_back(context, delivery)
+    @spare = replace(edit @state, take_back(context, delivery))
     fail e
   }
 
-  @state = take_back(context, delivery)
+  @spare = replace(edit @state, take_back(context, delivery))
 }
 
 // Returns the state that was lent to a handler, with the listener and the event back in it.
 fn take_back<Event: Owned, Listener: Owned, Topic: Key + Copy>(
   take context: Context<Event, Listener, Topic>,
   take delivery: Delivery<Event, Listener>,
-) -> State<Event, Listener, Topic> {
+) -> Box<State<Event, Listener, Topic>> {
   if context.subscription != delivery.subscription {
     panic("a handler swapped its Context with another emitter's")
   }

@@ -41,7 +41,8 @@ pub fn Followers.remove(edit self, rank: Rank, topic: Topic) -> Bool {
 }
 
 // Leaves all of a subscription's topics.
-pub fn Followers.forget(edit self, rank: Rank) {
+pub inline fn Followers.forget(edit self, rank: Rank) {
+  if @by_rank.is_empty() { return }  // This spares a program with no topics from hashing.
   topics = @by_rank.swap_remove(rank) else return
   for topic in topics { remove_member(edit @by_topic, rank, topic) }
 }

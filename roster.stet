@@ -23,15 +23,16 @@ pub fn Roster.count(self) -> Size { @general.size + @topical.size }
 pub fn Roster.has(self, rank: Rank) -> Bool { @general.has(rank) or @topical.has(rank) }
 
 pub fn Roster.get(self, rank: Rank) -> edit Value? {
-  if @topical.has(rank) { return @topical.get(rank) }
+  // The first test spares a program with no topics from hashing.
+  if not @topical.is_empty() and @topical.has(rank) { return @topical.get(rank) }
   @general.get(rank)
 }
 
 // Adds a rank that isn't there yet.
-pub fn Roster.add(edit self, rank: Rank, take value: Value, is_topical: Bool) {
+pub inline fn Roster.add(edit self, rank: Rank, take value: Value, is_topical: Bool) {
   if is_topical { @topical[rank] = value } else { _ = @general.put(rank, value) }
 }
 
-pub fn Roster.remove(edit self, rank: Rank) -> Value? {
-  @topical.swap_remove(rank) else @general.remove(rank)
+pub inline fn Roster.remove(edit self, rank: Rank) -> Value? {
+  @general.remove(rank) else @topical.swap_remove(rank)
 }

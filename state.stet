@@ -474,7 +474,7 @@ fn State.next_in_round(self, wants: fn(Listener, Event) -> Bool) -> Rank? {
 }
 
 // Returns the first general listener between two ranks that has a turn and wants the event.
-fn State.next_general(
+inline fn State.next_general(
   self,
   wants: fn(Listener, Event) -> Bool,
   event: Event,
