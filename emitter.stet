@@ -35,8 +35,22 @@ pub type Emitter<Event: Owned, Listener: Owned, Topic: Key + Copy = ()> {
   }
 
   claim every pub method except [emit, dispatch, dispatch_at_most, deliver_next, advance] {
-    @state.keeps_events(old @state) and @state.keeps_turns(old @state)
+    @state.keeps_events(old @state) and @state.keeps_topic_turns(old @state)
   }
+
+  claim every pub method except [emit, leave, dispatch, dispatch_at_most, deliver_next, advance] {
+    @state.keeps_turns(old @state)
+  }
+
+  claim every pub method except [
+    subscribe,
+    subscribe_in,
+    follow,
+    leave,
+    dispatch,
+    dispatch_at_most,
+    deliver_next,
+  ] { @state.keeps_topics(old @state) }
 
   claim every pub method except [open_scope, end_scope, dispatch, dispatch_at_most, deliver_next] {
     @state.keeps_scopes(old @state)
@@ -64,7 +78,12 @@ pub unique type Context<Event: Owned, Listener: Owned, Topic: Key + Copy = ()> {
     @state.revives_nothing(old @state) and @state.keeps_calls(old @state)
   }
   claim every pub method except [emit] {
-    @state.keeps_events(old @state) and @state.keeps_turns(old @state)
+    @state.keeps_events(old @state) and @state.keeps_topic_turns(old @state)
+  }
+
+  claim every pub method except [emit, leave] { @state.keeps_turns(old @state) }
+  claim every pub method except [subscribe, subscribe_in, follow, leave] {
+    @state.keeps_topics(old @state)
   }
 
   claim every pub method except [open_scope, end_scope] { @state.keeps_scopes(old @state) }
@@ -90,7 +109,7 @@ pub fn Emitter.subscribe(
 ) -> ignorable Subscription {
   from topics
 
-  claim @state.is_after_subscribe(old @state, listener, priority, once, none, result)
+  claim @state.is_after_subscribe(old @state, listener, priority, once, none, topics, result)
   claim never panics except [state.out_of_numbers, sorted.SortedMap.count_one_more]
 
   @state.subscribe(listener, priority, once, scope: none, topics)
@@ -131,12 +150,18 @@ pub fn Emitter.listener(self, subscription: Subscription) -> read Listener? {
 pub fn Emitter.follow(edit self, subscription: Subscription, topic: Topic) -> ignorable Bool {
   from topic
 
+  claim @state.is_after_follow(old @state, subscription, topic, result)
+  claim never panics except [state.out_of_numbers]
+
   @state.follow(subscription, topic)
 }
 
 // Leaves a topic at once, so the events that are already queued no longer come by it, even if it's
 // followed again. The subscription outlasts its last topic. Returns false if it didn't follow it.
 pub fn Emitter.leave(edit self, subscription: Subscription, topic: Topic) -> ignorable Bool {
+  claim @state.is_after_leave(old @state, subscription, topic, result)
+  claim never panics
+
   @state.leave(subscription, topic)
 }
 
@@ -177,7 +202,7 @@ pub fn Emitter.subscribe_in(
   claim if fails {
     identical(@state, old @state)
   } else {
-    @state.is_after_subscribe(old @state, listener, priority, once, scope, result)
+    @state.is_after_subscribe(old @state, listener, priority, once, scope, topics, result)
   }
 
   claim never panics except [state.out_of_numbers, sorted.SortedMap.count_one_more]
@@ -204,7 +229,7 @@ pub fn Emitter.is_open(self, scope: Scope) -> Bool {
 pub fn Emitter.emit(edit self, take event: Event, topics: [Topic] = []) {
   from topics
 
-  claim @state.is_after_emit(old @state, event)
+  claim @state.is_after_emit(old @state, event, topics)
   claim never panics
 
   @state.emit(event, topics)
@@ -303,7 +328,7 @@ fn take_back<Event: Owned, Listener: Owned, Topic: Key + Copy>(
 pub fn Context.emit(edit self, take event: Event, topics: [Topic] = []) {
   from topics
 
-  claim @state.is_after_emit(old @state, event)
+  claim @state.is_after_emit(old @state, event, topics)
 
   @state.emit(event, topics)
 }
@@ -319,7 +344,7 @@ pub fn Context.subscribe(
 ) -> ignorable Subscription {
   from topics
 
-  claim @state.is_after_subscribe(old @state, listener, priority, once, none, result)
+  claim @state.is_after_subscribe(old @state, listener, priority, once, none, topics, result)
 
   @state.subscribe(listener, priority, once, scope: none, topics)
 }
@@ -339,10 +364,14 @@ pub fn Context.is_subscribed(self, subscription: Subscription) -> Bool {
 pub fn Context.follow(edit self, subscription: Subscription, topic: Topic) -> ignorable Bool {
   from topic
 
+  claim @state.is_after_follow(old @state, subscription, topic, result)
+
   @state.follow(subscription, topic)
 }
 
 pub fn Context.leave(edit self, subscription: Subscription, topic: Topic) -> ignorable Bool {
+  claim @state.is_after_leave(old @state, subscription, topic, result)
+
   @state.leave(subscription, topic)
 }
 
@@ -378,7 +407,7 @@ pub fn Context.subscribe_in(
   claim if fails {
     identical(@state, old @state)
   } else {
-    @state.is_after_subscribe(old @state, listener, priority, once, scope, result)
+    @state.is_after_subscribe(old @state, listener, priority, once, scope, topics, result)
   }
 
   @state.subscribe_in(scope, listener, priority, once, topics)

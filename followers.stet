@@ -6,12 +6,29 @@ pub type Followers<Topic: Key + Copy> {
   by_topic: Map<Topic, Map<Rank, Int>>,  // When each of a topic's followers began to follow it.
   by_rank: Map<Rank, Set<Topic>>,
 }
+  // The two maps agree, and a topic with no followers has no entry.
+  claim every rank: Rank, topic: Topic {
+    (time_in(@by_topic, rank, topic) is not none)
+      == (@by_rank.get(rank) is some(topics) and topics.has(topic))
+  }
 
-pub fn Followers.new() -> Followers<Topic> { Followers { by_topic: Map(), by_rank: Map() } }
+  claim every _, members in @by_topic { not members.is_empty() }
+
+pub fn Followers.new() -> Followers<Topic> {
+  claim every rank: Rank, topic: Topic { result.since(rank, topic) is none }
+
+  Followers { by_topic: Map(), by_rank: Map() }
+}
 
 // Returns when a subscription began to follow a topic, or none if it doesn't follow it.
-pub fn Followers.since(self, rank: Rank, topic: Topic) -> Int? {
-  members = try @by_topic.get(topic)
+pub fn Followers.since(self, rank: Rank, topic: Topic) -> Int? { time_in(@by_topic, rank, topic) }
+
+fn time_in<Topic: Key + Copy>(
+  by_topic: Map<Topic, Map<Rank, Int>>,
+  rank: Rank,
+  topic: Topic,
+) -> Int? {
+  members = try by_topic.get(topic)
   try members.get(rank)
 }
 
@@ -21,6 +38,12 @@ pub fn Followers.count(self, topic: Topic) -> Size { @by_topic.get(topic)?.size 
 pub fn Followers.add(edit self, rank: Rank, topic: Topic, now: Int) -> Bool {
   from topic
 
+  claim result == ((old self).since(rank, topic) is none)
+  claim @since(rank, topic) == ((old self).since(rank, topic) else now)
+  claim @keeps_others(old self, rank, topic)
+  claim if not result { identical(self, old self) }
+  claim never panics
+
   if not @by_rank.get_or_insert(rank, Set()).add(topic) { return false }
   @by_topic.get_or_insert(topic, Map())[rank] = now
   true
@@ -29,11 +52,39 @@ pub fn Followers.add(edit self, rank: Rank, topic: Topic, now: Int) -> Bool {
 pub fn Followers.add_all(edit self, rank: Rank, topics: [Topic], now: Int) {
   from topics
 
-  for topic in topics { _ = @add(rank, topic, now) }
+  claim @is_after_add_all(old self, rank, topics, now)
+  claim never panics
+
+  for i, topic in topics {
+    invariant @is_after_add_all(old self, rank, topics[..i], now)
+
+    _ = @add(rank, topic, now)
+  }
+}
+
+pub spec fn Followers.is_after_add_all(
+  self,
+  before: Followers<Topic>,
+  added: Rank,
+  topics: [Topic],
+  now: Int,
+) -> Bool {
+  every rank: Rank, topic: Topic {
+    if rank == added and topics.has(topic) and before.since(rank, topic) is none {
+      @since(rank, topic) == now
+    } else {
+      @since(rank, topic) == before.since(rank, topic)
+    }
+  }
 }
 
 // Returns false if it didn't follow the topic.
 pub fn Followers.remove(edit self, rank: Rank, topic: Topic) -> Bool {
+  claim result == ((old self).since(rank, topic) is not none)
+  claim @since(rank, topic) is none
+  claim @keeps_others(old self, rank, topic)
+  claim never panics
+
   edit topics = @by_rank.get(rank) else return false
   if not topics.swap_remove(topic) { return false }
   remove_member(edit @by_topic, rank, topic)
@@ -42,9 +93,27 @@ pub fn Followers.remove(edit self, rank: Rank, topic: Topic) -> Bool {
 
 // Leaves all of a subscription's topics.
 pub inline fn Followers.forget(edit self, rank: Rank) {
+  claim every other: Rank, topic: Topic {
+    @since(other, topic) == if other == rank { none } else { (old self).since(other, topic) }
+  }
+
+  claim never panics
+
   if @by_rank.is_empty() { return }  // This spares a program with no topics from hashing.
   topics = @by_rank.swap_remove(rank) else return
-  for topic in topics { remove_member(edit @by_topic, rank, topic) }
+  for topic in topics {
+    invariant every _, members in @by_topic { not members.is_empty() }
+    invariant every other: Rank, followed: Topic {
+      time_in(@by_topic, other, followed)
+        == if other == rank and not _rest.has(followed) {
+          none
+        } else {
+          time_in(old @by_topic, other, followed)
+        }
+    }
+
+    remove_member(edit @by_topic, rank, topic)
+  }
 }
 
 fn remove_member<Topic: Key + Copy>(
@@ -59,10 +128,29 @@ fn remove_member<Topic: Key + Copy>(
 
 // Returns, in order and once each, those who have followed any of the topics since before a time.
 pub fn Followers.of_any(self, topics: Set<Topic>, time: Int) -> List<Rank> {
+  claim result.is_sorted()
+  claim every rank: Rank { result.has(rank) == @has_followed_any(rank, topics, time) }
+  claim never panics
+  claim terminates
+
   var ranks = List<Rank>()
   for topic in topics {
+    invariant every rank in ranks { @has_followed_any(rank, topics, time) }
+    invariant every rank: Rank, done: Topic {
+      if topics.has(done) and not _rest.has(done) and @has_followed(rank, done, time) {
+        ranks.has(rank)
+      }
+    }
+
     members = @by_topic.get(topic) else continue
+    spec before = ranks
     for rank, since in members {
+      invariant every found in ranks { before.has(found) or @has_followed(found, topic, time) }
+      invariant every found in before { ranks.has(found) }
+      invariant every other: Rank {
+        if not _rest.has(other) and @has_followed(other, topic, time) { ranks.has(other) }
+      }
+
       if since < time { ranks.push(rank) }
     }
   }
@@ -74,6 +162,10 @@ pub fn Followers.of_any(self, topics: Set<Topic>, time: Int) -> List<Rank> {
 
 // Returns whether `of_any` would include this one.
 pub fn Followers.follows_any(self, rank: Rank, topics: Set<Topic>, time: Int) -> Bool {
+  claim result == @has_followed_any(rank, topics, time)
+  claim never panics
+  claim terminates
+
   followed = @by_rank.get(rank) else return false
 
   // Either set may be huge, as when a blast hits every monster, so this goes through the smaller.
@@ -87,4 +179,19 @@ pub fn Followers.follows_any(self, rank: Rank, topics: Set<Topic>, time: Int) ->
 // Returns whether a subscription has followed a topic, without a break, since before a time.
 pub fn Followers.has_followed(self, rank: Rank, topic: Topic, time: Int) -> Bool {
   @since(rank, topic) is some(since) and since < time
+}
+
+pub spec fn Followers.has_followed_any(self, rank: Rank, topics: Set<Topic>, time: Int) -> Bool {
+  any topic: Topic { topics.has(topic) and @has_followed(rank, topic, time) }
+}
+
+spec fn Followers.keeps_others(
+  self,
+  before: Followers<Topic>,
+  changed: Rank,
+  changed_topic: Topic,
+) -> Bool {
+  every rank: Rank, topic: Topic {
+    (rank == changed and topic == changed_topic) or @since(rank, topic) == before.since(rank, topic)
+  }
 }

@@ -140,6 +140,7 @@ spec fn Visit.is_lent_from(self, before: State<Int, Listener, Topic>, call: Call
     and @given.state.is_after_begin_delivery(before, call)
     and @given.state.emitted() == before.emitted()
     and @given.state.keeps_scopes(before)
+    and @given.state.keeps_topics(before)
     and @given.state.revives_nothing(before)
 }
 
@@ -148,7 +149,9 @@ spec fn Visit.is_kept_in(self, after: State<Int, Listener, Topic>) -> Bool {
   after.is_after_end_delivery(@left.state, @subscription, @left.listener)
     and after.keeps_events(@left.state)
     and after.keeps_turns(@left.state)
+    and after.keeps_topic_turns(@left.state)
     and after.keeps_scopes(@left.state)
+    and after.keeps_topics(@left.state)
     and after.revives_nothing(@left.state)
 }
 

@@ -76,6 +76,18 @@ pub type State<Event: Owned, Listener: Owned, Topic: Key + Copy> {
     }
   }
 
+  // Only a subscription with topics follows any, and only until it ends.
+  claim every rank: Rank, topic: Topic {
+    if @followers.since(rank, topic) is some(time) {
+      @subscribers.topical.has(rank) and rank.1 <= time < @next_number
+    }
+  }
+
+  // No follower with a turn is left out of the round, and no general listener is taken for one.
+  claim @invited.is_sorted()
+  claim every rank in @invited { rank.1 < @next_number and not @subscribers.general.has(rank) }
+  claim if @queue.first() is some(queued) { queued.is_covered_by(@invited, @followers) }
+
   // The queue holds the latest events, in the order that they were emitted. The first is lent to
   // each Delivery, so it's the Emitter that claims to have that one back.
   claim @queue.size <= @history.emitted.size
@@ -115,17 +127,19 @@ pub type State<Event: Owned, Listener: Owned, Topic: Key + Copy> {
     }
   }
 
-  // Only an emission adds turns, and only a delivery, the end of a round or the end of a
-  // subscription takes any away.
+  // Only an emission adds turns, and only a delivery, the end of a round, the end of a subscription
+  // or leaving a topic takes any away.
   claim every i in 0..@queue.size { @queue[i].audience <= @next_number }
-  claim every pub method except [emit, advance, begin_delivery] { @keeps_turns(old self) }
+  claim every pub method except [emit, advance, begin_delivery, leave] { @keeps_turns(old self) }
+  claim every pub method except [emit, advance, begin_delivery] { @keeps_topic_turns(old self) }
 
-  // No call rewrites the history, changes the queue, or opens or ends a scope, unless that's its
-  // job.
+  // No call rewrites the history, changes the queue, opens or ends a scope, or changes who follows
+  // what, unless that's its job.
   claim every pub method except [begin_delivery] { @keeps_calls(old self) }
   claim every pub method except [emit] { identical(@history.emitted, old @history.emitted) }
   claim every pub method except [emit, advance] { @keeps_events(old self) }
   claim every pub method except [open_scope, end_scope] { @keeps_scopes(old self) }
+  claim every pub method except [subscribe, subscribe_in, follow, leave] { @keeps_topics(old self) }
 
   claim every pub method { @revives_nothing(old self) }
 
@@ -190,6 +204,10 @@ pub fn State.is_open(self, scope: Scope) -> Bool {
 }
 
 pub fn State.is_following(self, subscription: Subscription, topic: Topic) -> Bool {
+  claim if result {
+    @is_subscribed(subscription) and not @is_general(subscription)
+  }
+
   @followers.since(subscription.rank, topic) is not none
 }
 
@@ -213,7 +231,7 @@ pub fn State.subscribe(
   from topics
   require if scope is some(chosen) { @is_open(chosen) }
 
-  claim @is_after_subscribe(old self, listener, priority, once, scope, result)
+  claim @is_after_subscribe(old self, listener, priority, once, scope, topics, result)
 
   // Unlike -priority, this can't overflow.
   rank = (-1 - priority, @next_number)
@@ -248,7 +266,7 @@ pub fn State.subscribe_in(
   claim if fails {
     identical(self, old self)
   } else {
-    @is_after_subscribe(old self, listener, priority, once, scope, result)
+    @is_after_subscribe(old self, listener, priority, once, scope, topics, result)
   }
 
   if not @is_open(scope) { fail ScopeEnded {} }
@@ -262,12 +280,21 @@ pub spec fn State.is_after_subscribe(
   priority: Int,
   once: Bool,
   scope: Scope?,
+  topics: [Topic]?,
   added: Subscription,
 ) -> Bool {
   @adds_only(before, added)
     and before.goes_last_among(priority, added)
     and identical(@subscriber(added), some(Subscriber { listener, once, scope }))
     and once == @history.one_shots.has(added)
+    and @is_general(added) == (topics is none)
+    and every other: Subscription, topic: Topic {
+      if other == added {
+        @is_following(other, topic) == (topics is some(list) and list.has(topic))
+      } else {
+        @is_following(other, topic) == before.is_following(other, topic)
+      }
+    }
 }
 
 pub fn State.unsubscribe(edit self, subscription: Subscription) -> Bool {
@@ -299,14 +326,55 @@ pub spec fn State.is_after_unsubscribe(
 pub fn State.follow(edit self, subscription: Subscription, topic: Topic) -> Bool {
   from topic
 
+  claim @is_after_follow(old self, subscription, topic, result)
+
   if not @subscribers.topical.has(subscription.rank) { return false }
   if not @followers.add(subscription.rank, topic, now: @next_number) { return false }
   @next_number = @next_number.checked_add(1) else out_of_numbers()
   true
 }
 
+pub spec fn State.is_after_follow(
+  self,
+  before: State<Event, Listener, Topic>,
+  subscription: Subscription,
+  topic: Topic,
+  has_changed: Bool,
+) -> Bool {
+  can_follow = before.is_subscribed(subscription) and not before.is_general(subscription)
+  has_changed == (can_follow and not before.is_following(subscription, topic))
+    and @is_following(subscription, topic) == can_follow
+    and @keeps_other_topics(before, subscription, topic)
+    and identical(@subscribers, before.subscribers)
+}
+
 pub fn State.leave(edit self, subscription: Subscription, topic: Topic) -> Bool {
+  claim @is_after_leave(old self, subscription, topic, result)
+  claim never panics
+
   @followers.remove(subscription.rank, topic)
+}
+
+// It keeps just the turns that another topic brings it, and nobody else loses any.
+pub spec fn State.is_after_leave(
+  self,
+  before: State<Event, Listener, Topic>,
+  subscription: Subscription,
+  topic: Topic,
+  has_changed: Bool,
+) -> Bool {
+  has_changed == before.is_following(subscription, topic)
+    and not @is_following(subscription, topic)
+    and @keeps_other_topics(before, subscription, topic)
+    and identical(@subscribers, before.subscribers)
+    and every call: Call {
+      if call.subscription == subscription and has_changed {
+        @is_waiting(call)
+          == any other: Topic { other != topic and before.is_waiting_on(call, other) }
+      } else {
+        @is_waiting(call) == before.is_waiting(call)
+      }
+    }
 }
 
 pub fn State.open_scope(edit self) -> Scope {
@@ -345,6 +413,20 @@ pub fn State.end_scope(edit self, scope: Scope) -> Bool {
       }
     }
 
+    invariant every other: Subscription, topic: Topic {
+      if members.has(other) and not _rest.has(other) {
+        @followers.since(other.rank, topic) is none
+      } else {
+        @followers.since(other.rank, topic) == (old @followers).since(other.rank, topic)
+      }
+    }
+
+    invariant every rank: Rank {
+      if @subscribers.has(rank) {
+        @subscribers.topical.has(rank) == (old @subscribers).topical.has(rank)
+      }
+    }
+
     _ = @subscribers.remove(member.rank)
     @followers.forget(member.rank)
   }
@@ -374,7 +456,7 @@ pub spec fn State.is_after_end_scope(
 pub fn State.emit(edit self, take event: Event, topics: [Topic]) {
   from topics
 
-  claim @is_after_emit(old self, event)
+  claim @is_after_emit(old self, event, topics)
   claim never panics
 
   @history = proof_only(History { ..@history, emitted: @history.emitted + [event] })
@@ -384,25 +466,44 @@ pub fn State.emit(edit self, take event: Event, topics: [Topic]) {
   @queue.push_back(queued)
 }
 
-// Merges the followers of an event's topics. That's done once for each round, since an event may
-// have too many topics to look at each for every delivery. Nobody can gain a turn afterward.
-fn Queued.invitations(self, followers: Followers<Topic>) -> List<Rank> {
-  topics = @topics else return []
-  followers.of_any(topics, @audience)
-}
-
-// The event goes to the back of the queue, and everyone who's subscribed now gets a turn.
-pub spec fn State.is_after_emit(self, before: State<Event, Listener, Topic>, event: Event) -> Bool {
+// The event goes to the back of the queue. The general listeners get a turn, as does everyone who
+// now follows one of its topics.
+pub spec fn State.is_after_emit(
+  self,
+  before: State<Event, Listener, Topic>,
+  event: Event,
+  topics: [Topic],
+) -> Bool {
   identical(@history.emitted, before.history.emitted + [event])
     and @queue.size == before.queue.size + 1
     and identical(@subscribers, before.subscribers)
+    and (every call: Call, topic: Topic {
+      if call.round == before.history.emitted.size {
+        @is_waiting_on(call, topic)
+          == (topics.has(topic) and @is_following(call.subscription, topic))
+      } else {
+        @is_waiting_on(call, topic) == before.is_waiting_on(call, topic)
+      }
+    })
     and every call: Call {
       if call.round == before.history.emitted.size {
-        @is_waiting(call) == @is_subscribed(call.subscription)
+        @is_waiting(call)
+          == (@is_general(call.subscription)
+            or any topic in topics { @is_following(call.subscription, topic) })
       } else {
         @is_waiting(call) == before.is_waiting(call)
       }
     }
+}
+
+// Merges the followers of an event's topics. That's done once for each round, since an event may
+// have too many topics to look at each for every delivery. Nobody can gain a turn afterward.
+fn Queued.invitations(self, followers: Followers<Topic>) -> List<Rank> {
+  claim result.is_sorted()
+  claim every rank: Rank { result.has(rank) == @reaches(rank, followers) }
+
+  topics = @topics else return []
+  followers.of_any(topics, @audience)
 }
 
 // Drops the events whose rounds are over, and returns who is due to hear the first that's left.
@@ -416,6 +517,12 @@ pub fn State.advance(edit self, wants: fn(Listener, Event) -> Bool) -> Subscript
     if call.round >= @round() { @is_waiting(call) == (old self).is_waiting(call) }
   }
 
+  claim every call: Call, topic: Topic {
+    if call.round >= @round() {
+      @is_waiting_on(call, topic) == (old self).is_waiting_on(call, topic)
+    }
+  }
+
   // Asking again gives the same answer and changes nothing, which is why a pause leaves no trace.
   claim @next_in_round(wants) == result?.rank
   claim if old @queue.is_empty() or (old self).next_in_round(wants) is not none {
@@ -423,7 +530,7 @@ pub fn State.advance(edit self, wants: fn(Listener, Event) -> Bool) -> Subscript
   }
 
   claim (result is none) == @queue.is_empty()
-  claim identical(@subscribers, old @subscribers)
+  claim @keeps_subscribers(old self)
   claim terminates
 
   while not @queue.is_empty() {
@@ -440,53 +547,66 @@ pub fn State.advance(edit self, wants: fn(Listener, Event) -> Bool) -> Subscript
   none
 }
 
+// Goes through the general listeners and the followers together, so nobody is asked ahead of its
+// turn.
 fn State.next_in_round(self, wants: fn(Listener, Event) -> Bool) -> Rank? {
-  claim if result is some(rank) {
-    @is_due(Call { round: @round(), subscription: Subscription { rank } }, wants)
-  }
-
+  claim if result is some(rank) { @is_due_now(rank, wants) }
   claim every subscription: Subscription {
-    if @is_due(Call { round: @round(), subscription }, wants) {
-      result is some(rank) and rank <= subscription.rank
-    }
+    if @is_due_now(subscription.rank, wants) { result is some(rank) and rank <= subscription.rank }
   }
 
-  queued = try @queue.first()
-  event = try queued.event  // An Emitter is proved to hold it, as it does every listener.
-  topics =
-    queued.topics else return @next_general(wants, event, queued.audience, @last_called, none)
+  prove every rank: Rank {
+    if @is_due_now(rank, wants) { @subscribers.general.has(rank) or @invited.has(rank) }
+  }
 
-  // General listeners go between the followers, so that nobody is asked ahead of its turn.
   var passed = @last_called
   start = if passed is some(last) { @invited.partition_point(rank => rank <= last) } else { 0 }
-  for rank in @invited[start..] {
-    if @next_general(wants, event, queued.audience, passed, rank) is some(found) { return found }
-    if @followers.follows_any(rank, topics, queued.audience)
-        and @subscribers.get(rank)?.listener is some(listener)
-        and wants(listener, event) {
-      return rank
+  for at in start..@invited.size {
+    invariant passed == if at == start { @last_called } else { some(@invited[at - 1]) }
+    invariant if @last_called is some(last) { passed is some(latest) and last <= latest }
+    invariant every other: Rank {
+      if @is_due_now(other, wants) { is_between(other, passed, none) }
     }
 
+    rank = @invited[at]
+    prove is_between(rank, @last_called, none)
+    prove every other in @invited { not is_between(other, passed, rank) }
+    if @next_general(wants, passed, rank) is some(found) { return found }
+    if @is_follower_due(rank, wants) { return rank }
     passed = rank
   }
 
-  @next_general(wants, event, queued.audience, passed, none)
+  prove every other in @invited { not is_between(other, passed, none) }
+  @next_general(wants, passed, none)
 }
 
 // Returns the first general listener between two ranks that has a turn and wants the event.
 inline fn State.next_general(
   self,
   wants: fn(Listener, Event) -> Bool,
-  event: Event,
-  audience: Int,
   after: Rank?,
   before: Rank?,
 ) -> Rank? {
+  claim if result is some(rank) { is_between(rank, after, before) }
+  claim if result is some(rank) and is_between(rank, @last_called, none) {
+    @is_due_now(rank, wants)
+  }
+
+  claim every other: Rank {
+    if @subscribers.general.has(other)
+        and @is_due_now(other, wants)
+        and is_between(other, after, before) {
+      result is some(rank) and rank <= other
+    }
+  }
+
+  queued = try @queue.first()
+  event = try queued.event  // An Emitter is proved to hold it, as it does every listener.
   everyone = @subscribers.general.iter()
   later = if after is some(rank) { everyone.greater_than(rank) } else { everyone }
   between = if before is some(rank) { later.less_than(rank) } else { later }
   for entry in between {
-    if entry.key.1 < audience
+    if entry.key.1 < queued.audience
         and entry.value.listener is some(listener)
         and wants(listener, event) {
       return entry.key
@@ -494,6 +614,20 @@ inline fn State.next_general(
   }
 
   none
+}
+
+// Returns whether a follower that was invited still has its turn, and wants the event.
+fn State.is_follower_due(self, rank: Rank, wants: fn(Listener, Event) -> Bool) -> Bool {
+  claim if @invited.has(rank) and is_between(rank, @last_called, none) {
+    result == @is_due_now(rank, wants)
+  }
+
+  @queue.first() is some(queued)
+    and queued.event is some(event)
+    and queued.topics is some(topics)
+    and @followers.follows_any(rank, topics, queued.audience)
+    and @subscribers.topical.get(rank)?.listener is some(listener)
+    and wants(listener, event)
 }
 
 // Starts the delivery that `advance` has just found. proved.stet shows that its checks can't fail.
@@ -531,6 +665,12 @@ pub spec fn State.is_after_begin_delivery(
     and @is_subscribed(call.subscription) == (not @history.one_shots.has(call.subscription))
     and @is_subscribed(call.subscription) == (before.subscriber(call.subscription)?.once == false)
     and @keeps_others(before, call.subscription)
+    and (every other: Call, topic: Topic {
+      @is_waiting_on(other, topic)
+        == (before.is_waiting_on(other, topic)
+          and call.precedes(other)
+          and @is_subscribed(other.subscription))
+    })
     and every other: Call {
       @is_waiting(other)
         == (before.is_waiting(other)
@@ -607,12 +747,41 @@ spec fn State.is_past(self, call: Call) -> Bool {
   @last_called is some(rank) and call.subscription.rank <= rank
 }
 
-// Whether a call's turn is still to come, and its listener has been subscribed since the emission.
+// Whether a call's turn is still to come, and its listener has been there for it since the
+// emission: as a general listener, or as a follower of one of the event's topics.
 pub spec fn State.is_waiting(self, call: Call) -> Bool {
   not @is_past(call)
     and call.round < @history.emitted.size
     and @is_subscribed(call.subscription)
-    and call.subscription.number() < @queue[call.round - @round()].audience
+    and if @is_general(call.subscription) {
+      call.subscription.number() < @queue[call.round - @round()].audience
+    } else {
+      @queue[call.round - @round()].reaches(call.subscription.rank, @followers)
+    }
+}
+
+// Whether a call's turn is still to come, its event has this topic, and its listener has followed
+// that since the emission.
+pub spec fn State.is_waiting_on(self, call: Call, topic: Topic) -> Bool {
+  not @is_past(call)
+    and call.round < @history.emitted.size
+    and @queue[call.round - @round()].topics is some(topics)
+    and topics.has(topic)
+    and @followers.has_followed(
+      call.subscription.rank,
+      topic,
+      @queue[call.round - @round()].audience,
+    )
+}
+
+spec fn Queued.reaches(self, rank: Rank, followers: Followers<Topic>) -> Bool {
+  @topics is some(topics) and followers.has_followed_any(rank, topics, @audience)
+}
+
+spec fn Queued.is_covered_by(self, invited: [Rank], followers: Followers<Topic>) -> Bool {
+  every rank: Rank {
+    if @reaches(rank, followers) { invited.has(rank) }
+  }
 }
 
 // Whether a call is waiting, and its listener wants the event.
@@ -622,6 +791,14 @@ pub spec fn State.is_due(self, call: Call, wants: fn(Listener, Event) -> Bool) -
     and found.listener is some(listener)
     and @queue[call.round - @round()].event is some(event)
     and wants(listener, event)
+}
+
+spec fn State.is_due_now(self, rank: Rank, wants: fn(Listener, Event) -> Bool) -> Bool {
+  @is_due(Call { round: @round(), subscription: Subscription { rank } }, wants)
+}
+
+spec fn is_between(rank: Rank, after: Rank?, before: Rank?) -> Bool {
+  (if after is some(low) { low < rank }) and (if before is some(high) { rank < high })
 }
 
 // Whether a call is the first of those that are due.
@@ -636,11 +813,16 @@ pub spec fn State.calls(self) -> [Call] { @history.calls }
 
 spec fn Subscription.priority(self) -> Int { -1 - @rank.0 }
 
-// How many subscriptions were made before this one.
+// This is higher than the numbers of all the subscriptions that were made before it.
 spec fn Subscription.number(self) -> Int { @rank.1 }
 
 spec fn State.subscriber(self, subscription: Subscription) -> Subscriber<Listener>? {
   @subscribers.get(subscription.rank)
+}
+
+// Whether a subscription was made without a list of topics, and hasn't ended.
+spec fn State.is_general(self, subscription: Subscription) -> Bool {
+  @subscribers.general.has(subscription.rank)
 }
 
 // Whether a subscription is gone, and too old to be given out again.
@@ -673,6 +855,18 @@ spec fn State.keeps_other_scopes(
   changed: Scope,
 ) -> Bool {
   every other: Scope { other == changed or @is_open(other) == before.is_open(other) }
+}
+
+spec fn State.keeps_other_topics(
+  self,
+  before: State<Event, Listener, Topic>,
+  changed: Subscription,
+  changed_topic: Topic,
+) -> Bool {
+  every other: Subscription, topic: Topic {
+    (other == changed and topic == changed_topic)
+      or @is_following(other, topic) == before.is_following(other, topic)
+  }
 }
 
 // Whether one subscription was added, which was never given out before, and the rest were left
@@ -713,6 +907,23 @@ pub spec fn State.keeps_turns(self, before: State<Event, Listener, Topic>) -> Bo
   }
 }
 
+// Whether each topic still brings the same turns to those who still follow it, and no others. So a
+// turn that's lost by a break never comes back.
+pub spec fn State.keeps_topic_turns(self, before: State<Event, Listener, Topic>) -> Bool {
+  every call: Call, topic: Topic {
+    @is_waiting_on(call, topic)
+      == (before.is_waiting_on(call, topic) and @is_following(call.subscription, topic))
+  }
+}
+
+// Whether everyone follows the same topics, apart from the subscriptions that have ended.
+pub spec fn State.keeps_topics(self, before: State<Event, Listener, Topic>) -> Bool {
+  every subscription: Subscription, topic: Topic {
+    @is_following(subscription, topic)
+      == (before.is_following(subscription, topic) and @is_subscribed(subscription))
+  }
+}
+
 // Whether all that had ended still has, and each subscription is still on the terms it was made on.
 pub spec fn State.revives_nothing(self, before: State<Event, Listener, Topic>) -> Bool {
   (every scope: Scope {
@@ -724,11 +935,13 @@ pub spec fn State.revives_nothing(self, before: State<Event, Listener, Topic>) -
     and every subscription: Subscription {
       if @subscriber(subscription) is some(now)
           and before.subscriber(subscription) is some(earlier) {
-        now.scope == earlier.scope and now.once == earlier.once
+        now.scope == earlier.scope
+          and now.once == earlier.once
+          and @is_general(subscription) == before.is_general(subscription)
       }
     }
 }
 
 pub spec fn State.keeps_subscribers(self, before: State<Event, Listener, Topic>) -> Bool {
-  identical(@subscribers, before.subscribers)
+  identical(@subscribers, before.subscribers) and identical(@followers, before.followers)
 }
