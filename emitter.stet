@@ -27,20 +27,27 @@ pub type Emitter<Event: Owned, Listener: Owned, Topic: Key + Copy = ()> {
   // Between deliveries, every subscription has its listener, and the queue has all its events.
   claim every subscription: Subscription { not @state.has_lent(subscription) }
   claim @state.holds_current_event()
+  claim if @spare is some(empty) { empty.is_new() }
   claim every pub method { identical(@wants, old @wants) }
 
   // Each call keeps what the State's methods do. proved.stet has the claims for a dispatch.
-  claim every pub method except [dispatch, dispatch_at_most, deliver_next] {
+  claim every pub method except [dispatch, dispatch_at_most, deliver_next, deliver] {
     @state.revives_nothing(old @state) and @state.keeps_calls(old @state)
   }
 
-  claim every pub method except [emit, dispatch, dispatch_at_most, deliver_next, advance] {
+  claim every pub method except [emit, dispatch, dispatch_at_most, deliver_next, deliver, advance] {
     @state.keeps_events(old @state) and @state.keeps_topic_turns(old @state)
   }
 
-  claim every pub method except [emit, leave, dispatch, dispatch_at_most, deliver_next, advance] {
-    @state.keeps_turns(old @state)
-  }
+  claim every pub method except [
+    emit,
+    leave,
+    dispatch,
+    dispatch_at_most,
+    deliver_next,
+    deliver,
+    advance,
+  ] { @state.keeps_turns(old @state) }
 
   claim every pub method except [
     subscribe,
@@ -50,11 +57,17 @@ pub type Emitter<Event: Owned, Listener: Owned, Topic: Key + Copy = ()> {
     dispatch,
     dispatch_at_most,
     deliver_next,
+    deliver,
   ] { @state.keeps_topics(old @state) }
 
-  claim every pub method except [open_scope, end_scope, dispatch, dispatch_at_most, deliver_next] {
-    @state.keeps_scopes(old @state)
-  }
+  claim every pub method except [
+    open_scope,
+    end_scope,
+    dispatch,
+    dispatch_at_most,
+    deliver_next,
+    deliver,
+  ] { @state.keeps_scopes(old @state) }
 
 // What a handler may do to the emitter that's calling it. It has no `dispatch`, so rounds can't
 // nest, and it's unique, so a handler can't keep a copy and rewind to it.
@@ -290,24 +303,34 @@ internal fn Emitter.deliver_next<Event: Owned, Listener: Owned, Topic: Key + Cop
 
 internal fn Emitter.advance(edit self) -> Subscription? { @state.advance(@wants) }
 
-fn Emitter.deliver<Event: Owned, Listener: Owned, Topic: Key + Copy, E>(
+internal fn Emitter.deliver<Event: Owned, Listener: Owned, Topic: Key + Copy, E>(
   edit self,
   subscription: Subscription,
   handle: fn(edit Listener, Event, edit Context<Event, Listener, Topic>) fails E,
 ) fails E {
-  var delivery = @state.begin_delivery(subscription)
-  var context = Context {
-    subscription,
-    state: replace(edit @state, @spare.take() else Box.of(State.new())),
-    event: proof_only(some(delivery.event)),
-  }
-
+  var (delivery, context) = @lend(subscription)
   handle(edit delivery.listener, delivery.event, edit context) catch e {
     @spare = replace(edit @state, take_back(context, delivery))
     fail e
   }
 
   @spare = replace(edit @state, take_back(context, delivery))
+}
+
+// Begins a delivery, and moves the state into its Context. With these lines in `deliver`, the
+// `same as` claims in proved.stet wouldn't go through.
+fn Emitter.lend(
+  edit self,
+  subscription: Subscription,
+) -> (Delivery<Event, Listener>, Context<Event, Listener, Topic>) {
+  delivery = @state.begin_delivery(subscription)
+  context = Context {
+    subscription,
+    state: replace(edit @state, @spare.take() else Box.of(State.new())),
+    event: proof_only(some(delivery.event)),
+  }
+
+  (delivery, context)
 }
 
 // Returns the state that was lent to a handler, with the listener and the event back in it.

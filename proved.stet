@@ -91,12 +91,29 @@ fn Handler.handle(
 
 // One step of a dispatch.
 fn step(edit bus: Bus, edit handler: Handler) -> Bool {
+  claim same as plain_step
+
   bus.deliver_next(
     (edit listener, event, edit context) => handler.handle(edit listener, event, edit context)
   )
 }
 
-// What a step does. With these claims on `step` itself, the proof about pauses wouldn't go through.
+// The delivery has a function of its own, which isn't passed a closure. So the proof about pauses
+// can tell that two deliveries from one state are alike, without looking inside them.
+fn plain_step(edit bus: Bus, edit handler: Handler) -> Bool {
+  subscription = bus.advance() else return false
+  deliver(edit bus, subscription, edit handler)
+  true
+}
+
+fn deliver(edit bus: Bus, subscription: Subscription, edit handler: Handler) {
+  bus.deliver(
+    subscription,
+    (edit listener, event, edit context) => handler.handle(edit listener, event, edit context),
+  )
+}
+
+// What a step does.
 pub fn describe_step(edit bus: Bus, edit handler: Handler) -> Bool {
   spec before = old bus.state
   spec wanted = old bus.wants
@@ -165,7 +182,13 @@ pub fn dispatch(edit bus: Bus, edit handler: Handler) {
 }
 
 fn all_steps(edit bus: Bus, edit handler: Handler) {
+  claim same as plain_steps
+
   while step(edit bus, edit handler) {}
+}
+
+fn plain_steps(edit bus: Bus, edit handler: Handler) {
+  while plain_step(edit bus, edit handler) {}
 }
 
 // With a limit, it takes at most that many.
@@ -193,8 +216,8 @@ fn some_steps(edit bus: Bus, limit: Size, edit handler: Handler) -> Outcome {
 
 // Pausing at any limits and then resuming ends just as never pausing does: with the same calls of
 // the handler in the same order, the same emitter, and the same failure if there's one. The proof
-// has two links, since only loops that are written here can have invariants about this handler.
-// This is `same as paused_steps`, which is `same as all_steps`, as a plain `dispatch` is.
+// is a chain, since only loops that are written here can have invariants about this handler. It
+// leads to `plain_steps`, as the one from a plain `dispatch` does.
 pub fn dispatch_with_pauses(edit bus: Bus, edit handler: Handler, limits: [Size]) {
   claim same as paused_steps
 
@@ -206,27 +229,41 @@ pub fn dispatch_with_pauses(edit bus: Bus, edit handler: Handler, limits: [Size]
 }
 
 fn paused_steps(edit bus: Bus, edit handler: Handler, limits: [Size]) {
-  claim same as all_steps
+  claim same as paused_plain_steps
+
+  for limit in limits {
+    for _ in 0..limit {
+      if not step(edit bus, edit handler) { return }
+    }
+
+    if bus.advance() is none { return }
+  }
+
+  while step(edit bus, edit handler) {}
+}
+
+fn paused_plain_steps(edit bus: Bus, edit handler: Handler, limits: [Size]) {
+  claim same as plain_steps
 
   spec var done = 0
   for limit in limits {
-    invariant identical(handler, all_steps.after(done).handler)
-    invariant is_level_with(bus, all_steps.after(done).bus)
+    invariant identical(handler, plain_steps.after(done).handler)
+    invariant is_level_with(bus, plain_steps.after(done).bus)
 
     for _ in 0..limit {
-      invariant identical(handler, all_steps.after(done).handler)
-      invariant is_level_with(bus, all_steps.after(done).bus)
+      invariant identical(handler, plain_steps.after(done).handler)
+      invariant is_level_with(bus, plain_steps.after(done).bus)
 
-      if not step(edit bus, edit handler) { return }
+      if not plain_step(edit bus, edit handler) { return }
       spec done += 1
     }
 
     if bus.advance() is none { return }
   }
 
-  while step(edit bus, edit handler) {
-    invariant identical(handler, all_steps.after(done).handler)
-    invariant is_level_with(bus, all_steps.after(done).bus)
+  while plain_step(edit bus, edit handler) {
+    invariant identical(handler, plain_steps.after(done).handler)
+    invariant is_level_with(bus, plain_steps.after(done).bus)
 
     spec done += 1
   }
@@ -235,10 +272,12 @@ fn paused_steps(edit bus: Bus, edit handler: Handler, limits: [Size]) {
 // A pause looks for the next delivery, which may drop some finished rounds early. That makes no
 // difference, because the next step would begin by dropping them.
 spec fn is_level_with(bus: Bus, unpaused: Bus) -> Bool {
-  identical(looked_ahead(bus), looked_ahead(unpaused))
+  identical(bus, unpaused)
+    or (looked_ahead(unpaused) is some(ahead) and ahead.1 is not none and identical(bus, ahead.0))
 }
 
-// The result is optional so that a proof needn't show that this returns.
+// The result is optional so that a proof needn't show that this returns, which it couldn't, since
+// listing a round's followers may run out of memory.
 fn looked_ahead(bus: Bus) -> (Bus, Subscription?)? {
   var next = copy bus
   due = next.advance()

@@ -530,8 +530,10 @@ pub fn State.advance(edit self, wants: fn(Listener, Event) -> Bool) -> Subscript
   }
 
   claim (result is none) == @queue.is_empty()
+  claim if result is some(subscription) { @can_begin(subscription) }
   claim @keeps_subscribers(old self)
   claim terminates
+  claim never panics
 
   while not @queue.is_empty() {
     decreases @queue.size
@@ -645,13 +647,22 @@ pub fn State.begin_delivery(edit self, subscription: Subscription) -> Delivery<E
 
   event = queued.event.take() else panic("deliveries don't overlap")
   @last_called = subscription.rank
-  edit subscriber = @subscribers.get(subscription.rank) else panic("advance finds a subscriber")
-  listener = subscriber.listener.take() else panic("deliveries don't overlap")
+  (listener, once) =
+    lend_listener(edit @subscribers, subscription.rank) else panic("advance finds a listener")
 
   // This comes before the call, so that nothing the handler does can lead to a second one.
-  if subscriber.once { _ = @unsubscribe(subscription) }
+  if once { _ = @unsubscribe(subscription) }
   @history = proof_only(History { ..@history, calls: @history.calls + [call] })
   Delivery { subscription, listener, event }
+}
+
+// Whether the checks in `begin_delivery` would pass.
+spec fn State.can_begin(self, subscription: Subscription) -> Bool {
+  @queue.first() is some(queued)
+    and queued.event is not none
+    and is_between(subscription.rank, @last_called, none)
+    and subscription.number() < queued.audience
+    and @subscriber(subscription)?.listener is not none
 }
 
 // The call is recorded, its turn and the earlier ones are over, and a one-shot subscription has
@@ -686,9 +697,54 @@ pub fn State.end_delivery(edit self, take delivery: Delivery<Event, Listener>) {
 
   edit queued = @queue.first() else panic("a round outlasts its deliveries")
   queued.event = take delivery.event
-  if edit @subscribers.get(delivery.subscription.rank) is some(subscriber) {
-    subscriber.listener = take delivery.listener
+  return_listener(edit @subscribers, delivery.subscription.rank, take delivery.listener)
+}
+
+// Takes a subscription's listener, and returns it with whether it's a one-shot.
+fn lend_listener<Listener: Owned>(
+  edit subscribers: Roster<Subscriber<Listener>>,
+  rank: Rank,
+) -> (Listener, Bool)? {
+  spec before = old subscribers
+
+  claim if before.is_valid() { has_replaced_listener(subscribers, before, rank, none) }
+  claim if before.is_valid() { identical(result?.0, before.get(rank)?.listener) }
+  claim if before.is_valid() and result is some(lent) { lent.1 == before.get(rank)?.once }
+  claim never panics
+
+  edit subscriber = subscribers.get(rank) else return none
+  (try subscriber.listener.take(), subscriber.once)
+}
+
+fn return_listener<Listener: Owned>(
+  edit subscribers: Roster<Subscriber<Listener>>,
+  rank: Rank,
+  take listener: Listener,
+) {
+  claim if (old subscribers).is_valid() {
+    has_replaced_listener(subscribers, old subscribers, rank, listener)
   }
+
+  claim never panics
+
+  if edit subscribers.get(rank) is some(subscriber) { subscriber.listener = listener }
+}
+
+spec fn has_replaced_listener<Listener: Owned>(
+  after: Roster<Subscriber<Listener>>,
+  before: Roster<Subscriber<Listener>>,
+  rank: Rank,
+  listener: Listener?,
+) -> Bool {
+  after.is_valid()
+    and (if before.get(rank) is some(found) {
+      identical(after.get(rank), some(Subscriber { ..found, listener }))
+    })
+    and every other: Rank {
+      after.general.has(other) == before.general.has(other)
+        and after.topical.has(other) == before.topical.has(other)
+        and (other == rank or identical(after.get(other), before.get(other)))
+    }
 }
 
 pub spec fn State.is_after_end_delivery(
