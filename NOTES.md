@@ -12,7 +12,7 @@ None.
 6. A listener is never called after it's unsubscribed or its scope has ended, even midway through a round. However a subscription ends, it leaves all its topics.
 7. A one-shot listener is called at most once.
 8. A dispatch never makes more deliveries than its limit, and resuming gives the same sequence as never pausing, with topics too.
-9. A round doesn't go past listeners that follow only other topics. Following, leaving and unsubscribing don't go through other listeners or the queue.
+9. A round doesn't go past listeners that follow only other topics, except once for one that left after the event reached the front of the queue. Following, leaving and unsubscribing don't go through other listeners or the queue.
 10. A topic with no followers and no queued events takes no memory.
 
 ## Other rules

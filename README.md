@@ -1,5 +1,5 @@
 # emitter
-A typed event emitter with priorities, one-shot listeners and scopes. Events wait in a queue, and each one finishes its round of the listeners before the next begins. So all listeners see events in one order, even when they emit events themselves.
+A typed event emitter with priorities, one-shot listeners, scopes and topics. Events wait in a queue, and each one finishes its round of the listeners before the next begins. So all listeners see events in one order, even when they emit events themselves.
 
 You bring an event type and a listener type, and two functions: one that says whether a listener wants an event, and one that handles it. Add the package with `stet add DIR local/emitter`, where DIR is this folder.
 
@@ -43,12 +43,65 @@ Your work is saved as you type.
 
 demo/main.stet is a longer program, with a scope, a listener that keeps state, and an endless cascade. Build it with `stet build demo/main.stet -o tmp/demo`, and run tmp/demo.
 
+## Topics
+Most events in a game concern one or two things. Give the emitter a third type, which may be anything that can be a Map's key, and it offers an event only to the listeners that follow its topics, and to the general ones.
+
+```stet
+import local/emitter { Emitter }
+
+type Topic = monster(Text) | hall | cellar
+type Listener = monster(Text) | narrator
+
+fn wants(_listener: Listener, _event: Text) -> Bool { true }
+
+fn main() {
+  var game = Emitter<Text, Listener, Topic>.new(wants)
+  game.subscribe(:narrator, priority: 10)  // It has no list of topics, so it's offered every event.
+  orc = game.subscribe(:monster("orc"), topics: [:monster("orc"), :hall])
+  game.subscribe(:monster("rat"), topics: [:monster("rat"), :cellar])
+
+  // The orc walks down to the cellar.
+  game.leave(orc, :hall)
+  game.follow(orc, :cellar)
+
+  game.emit("A bell rings in the hall.", topics: [:hall])
+  game.emit("An arrow hits the orc.", topics: [:monster("orc")])
+  game.emit("The rat knocks over a barrel.", topics: [:monster("rat"), :cellar])
+  game.dispatch((edit listener, event, edit _context) => {
+    match listener {
+      :narrator => Console.print(event)
+      :monster(name) => Console.print("  The {name} notices.")
+    }
+  })
+}
+```
+
+The rat follows both topics of the last event, and still has one turn:
+
+```text
+A bell rings in the hall.
+An arrow hits the orc.
+  The orc notices.
+The rat knocks over a barrel.
+  The orc notices.
+  The rat notices.
+```
+
+- A subscription that's made without a list is *general*. One that's made with a list, even an empty one, is offered only the events on topics that it follows. So an event with no topics reaches only general listeners. Order and repeats in a list don't matter.
+- An event has one round, in which general listeners and followers go together, by priority and then in subscription order. `wants` still decides at each turn, and is never asked about a listener that has none.
+- A follower has a turn if it has followed at least one of the event's topics, without a break, from the emission until that turn. So following counts only for later events, leaving takes effect at once, and following again doesn't bring back what was lost.
+- Changing topics keeps a subscription's listener, scope and place in the order. It stays subscribed after it leaves its last topic, and leaves all of them when it ends.
+- A handler's third parameter is then a `Context<Event, Listener, Topic>`.
+
 ## The calls
 | Call | What it does |
 |-|-|
-| `emit(event)` | Queues an event. Nobody hears it until a dispatch. |
-| `subscribe(listener, priority: 0, once: false)` | Adds a listener, and returns its `Subscription`. A higher priority goes first, and equal ones go in subscription order. |
+| `emit(event, topics: [])` | Queues an event. Nobody hears it until a dispatch. |
+| `subscribe(listener, priority: 0, once: false, topics: none)` | Adds a listener, and returns its `Subscription`. A higher priority goes first, and equal ones go in subscription order. |
 | `unsubscribe(subscription)` | Ends a subscription at once, even midway through a round. Returns false if it had already ended. |
+| `follow(subscription, topic)` | Follows a topic. Returns false and changes nothing if the subscription already does, is general or has ended. |
+| `leave(subscription, topic)` | Leaves a topic at once, even midway through a round. Returns false if the subscription didn't follow it. |
+| `is_following(subscription, topic)`, `follower_count(topic)` | Say whether a subscription follows a topic, and how many do. General ones follow none. |
 | `open_scope()` | Returns a `Scope`, which groups subscriptions. |
 | `subscribe_in(scope, listener, …)` | Subscribes in a scope, or fails with `ScopeEnded`. |
 | `end_scope(scope)` | Ends a scope and all of its subscriptions at once. Returns false if it had already ended. |
@@ -73,38 +126,44 @@ A handler can make those calls on its `Context`, where `context.subscription` is
 - A handler may dispatch another emitter, but mustn't `swap` the two Contexts. That panics if their subscriptions are unequal, and otherwise mixes up the two emitters.
 
 ## Costs
-Each event goes past every listener, even those that subscribed too late to hear it, so a round takes time in proportion to the number of listeners. A delivery limit counts only the calls of your handler, and not that search. Subscriptions are kept in a sorted map, so adding, ending or calling one takes a lookup or a few, and no scan. In test/large.stet, a listener that declines costs about 1 ns and a delivery under 0.1 µs. A million one-shot listeners are subscribed and called in just over a second.
+Each event goes past every general listener and the followers of its own topics, even those that came too late to hear it, so a round takes time in proportion to their number. A delivery limit counts only the calls of your handler, and not that search. Subscriptions are kept in maps, so adding, ending or calling one takes a lookup or a few, and no scan. In test/large.stet, a listener that declines costs about 1 ns and a delivery under 0.1 µs. A million one-shot listeners are subscribed and called in just over a second.
+
+An event's followers are listed and sorted once, when it reaches the front of the queue, which is during `emit` if the queue was empty. One that leaves after that is checked once more, at what would have been its turn. Following or leaving takes a few lookups, and ending a subscription takes a few for each of its topics. Nothing is kept for a topic with no followers and no queued events, though the table of topics keeps its room for later ones, as any Map does. In test/large_topics.stet, subscribing 200,000 monsters and sending each its own event takes about a quarter of a second.
 
 ## What's proved
 Of the order of deliveries:
 - They go in the order that the events were emitted, then by priority, and then in subscription order. So none is repeated, and any two listeners see the events they share in the same order.
-- An event gives a turn to exactly the listeners that are subscribed when it's emitted. The next delivery is always the first remaining turn whose listener wants its event, so none is skipped.
+- An event gives a turn to exactly the general listeners and the followers of its topics, as they are when it's emitted. A follower keeps that turn for just as long as it follows one of those topics without a break, and nothing else gives anyone a turn.
+- The next delivery is always the first remaining turn whose listener wants its event, so none is skipped.
 - Only a listener that's still subscribed is called, and a subscription or a scope that has ended never comes back.
 - A one-shot listener is called at most once.
 
-Of the calls that emit, subscribe and end things, on both an `Emitter` and a `Context`:
+Of the calls that emit, subscribe, change topics and end things, on both an `Emitter` and a `Context`:
 - `emit` always queues its event, at the back.
-- `subscribe` and `subscribe_in` add the listener that you gave, last among its priority. `subscribe_in` fails exactly when its scope isn't open, and then changes nothing.
+- `subscribe` and `subscribe_in` add the listener that you gave, last among its priority, following just the topics that you gave. `subscribe_in` fails exactly when its scope isn't open, and then changes nothing.
 - Unsubscribing ends just that subscription, and ending a scope ends exactly the subscriptions that were made in it. Both return whether there was anything to end.
-- None of them changes any other subscription, scope or queued event. `is_subscribed`, `is_open`, `listener` and the counts report that same state.
-- None of them panics, unless a count of subscriptions or scopes overflows.
+- `follow` and `leave` change just that one topic of that subscription, and return whether they did. Following never loses a turn. A general or ended subscription follows nothing.
+- None of them changes any other subscription, scope or queued event. `is_subscribed`, `is_open`, `is_following`, `listener`, `subscription_count` and `queued_count` report that same state.
+- None of them panics, unless a count of subscriptions, follows or scopes overflows.
+- The index of followers has no entry for a topic that nobody follows.
 
 Of a dispatch:
 - It calls your handler exactly once for each delivery, with that delivery's listener, event and subscription.
 - All that the handler does is kept, even if it then fails. That delivery counts and the dispatch fails, so the next one loses and repeats nothing.
 - It never makes more deliveries than its limit, pauses only at that limit with another one due, and finishes only when the queue is empty.
 - Pausing at any limits and then resuming makes the same calls in the same order as never pausing, and leaves the same emitter.
-- The package's checks of its own state never fail during a dispatch. A delivery can only panic if your code does, or if a count of subscriptions or scopes overflows.
+- The package's checks of its own state never fail during a dispatch. A delivery can only panic if your code does, or if a count of subscriptions, follows or scopes overflows.
 
 ## Where the proofs stop
-- The package is generic, and its proofs are checked for the types that this repository uses. Those about your handler are checked for the one in proved.stet. It follows any finite script, and may emit, subscribe, unsubscribe, open and end scopes, edit its listener or fail, in any order. It doesn't swap its `Context` with another emitter's.
+- The package is generic, and its proofs are checked for the types that this repository uses. Those about your handler are checked for the one in proved.stet. It follows any finite script, and may emit, subscribe, unsubscribe, follow and leave topics, open and end scopes, edit its listener or fail, in any order. It doesn't swap its `Context` with another emitter's.
 - Nothing says that a dispatch with no limit ends, or that memory lasts.
 - Pausing is compared with a dispatch that ends, up to its first failure, and with no other calls made during the pauses. The proof is a chain of `same as` claims, which leads from each of the two to one plain loop of deliveries.
 - Nothing ties a `Subscription` or a `Scope` to its emitter.
 
 ## What's only tested
 - Whole runs that mix pauses, failures and calls between dispatches. Each step of those is proved, and tests/model.tests compares generated runs with a plain model.
+- That `wants` isn't asked about a listener with no turn, what `follower_count` returns, and that unequal subscriptions and scopes print differently.
 - Events and listeners that can't be copied, and copying an emitter.
 - That those with a cleanup are released exactly once, and on time. tests/cleanup.tests checks generated runs.
-- That the package works from another project. test/importer.sh runs tests/ and the example above in one, and checks that the package leaves it nothing to prove.
-- That it copes with a million listeners or events, in test/large.stet. That prints the times under Costs, but doesn't check them.
+- That the package works from another project. test/importer.sh runs tests/ and the examples above in one, and checks that the package leaves it nothing to prove.
+- That it copes with a million listeners or events, in test/large.stet, and with 200,000 topics or followers, in test/large_topics.stet. Those print the times under Costs, but don't check them.

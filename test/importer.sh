@@ -1,5 +1,5 @@
 #!/bin/sh
-# Adds the package to a new project, as a user would, and runs tests/ and the README's example there.
+# Adds the package to a new project, as a user would, and runs tests/ and the README's examples there.
 set -eu
 
 package=$PWD
@@ -7,21 +7,28 @@ project=$(mktemp -d)
 trap 'rm -rf "$project"' EXIT
 cd "$project"
 
-# Prints the README's code block in the given language.
+# Prints one of the README's code blocks in the given language, counting from 1.
 readme_block() {
-  sed -n "/^\`\`\`$1\$/,/^\`\`\`\$/p" "$package/README.md" | sed '1d;$d'
+  awk -v opening="\`\`\`$1" -v wanted="$2" '
+    $0 == "```" { is_inside = 0 }
+    is_inside
+    $0 == opening && ++seen == wanted { is_inside = 1 }
+  ' "$package/README.md"
 }
 
 stet new . tool empty
 stet add "$package" local/emitter
-readme_block stet > src/main.stet
+readme_block stet 1 > src/main.stet
 for file in "$package"/tests/*.tests; do
   sed 's|^import emitter |import local/emitter |' "$file" > "src/${file##*/}"
 done
 
 stet test
-stet run > printed.txt
-readme_block text | diff - printed.txt
+for example in 1 2; do
+  readme_block stet $example > src/main.stet
+  stet run > printed.txt
+  readme_block text $example | diff - printed.txt
+done
 
 # A listener may hold an emitter of its own type, and the program can still be proved for a release.
 cat > src/main.stet <<'END'
