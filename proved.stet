@@ -188,7 +188,10 @@ fn all_steps(edit bus: Bus, edit handler: Handler) {
 }
 
 fn plain_steps(edit bus: Bus, edit handler: Handler) {
-  while plain_step(edit bus, edit handler) {}
+  loop {
+    subscription = bus.advance() else return
+    deliver(edit bus, subscription, edit handler)
+  }
 }
 
 // With a limit, it takes at most that many.
@@ -242,6 +245,7 @@ fn paused_steps(edit bus: Bus, edit handler: Handler, limits: [Size]) {
   while step(edit bus, edit handler) {}
 }
 
+// This and `plain_steps` write out each step, so that the proof sees both make the same delivery.
 fn paused_plain_steps(edit bus: Bus, edit handler: Handler, limits: [Size]) {
   claim same as plain_steps
 
@@ -254,17 +258,26 @@ fn paused_plain_steps(edit bus: Bus, edit handler: Handler, limits: [Size]) {
       invariant identical(handler, plain_steps.after(done).handler)
       invariant is_level_with(bus, plain_steps.after(done).bus)
 
-      if not plain_step(edit bus, edit handler) { return }
+      subscription = bus.advance() else return
+      prove looked_ahead(plain_steps.after(done).bus) is some(ahead)
+        and identical(ahead.0, bus)
+        and ahead.1 == subscription
+      deliver(edit bus, subscription, edit handler)
       spec done += 1
     }
 
     if bus.advance() is none { return }
   }
 
-  while plain_step(edit bus, edit handler) {
+  loop {
     invariant identical(handler, plain_steps.after(done).handler)
     invariant is_level_with(bus, plain_steps.after(done).bus)
 
+    subscription = bus.advance() else return
+    prove looked_ahead(plain_steps.after(done).bus) is some(ahead)
+      and identical(ahead.0, bus)
+      and ahead.1 == subscription
+    deliver(edit bus, subscription, edit handler)
     spec done += 1
   }
 }
