@@ -1,10 +1,10 @@
 # Notes
 
 ## Open questions about the spec
-None.
+- Should an urgent event interrupt a round that has begun? The ticket calls it "the next thing that listeners hear", but then those who had heard the interrupted event and those who hadn't would see the two in opposite orders, against SPEC.md and rule 1. So that round finishes first, even if a limit or a failure has stopped it midway.
 
 ## Rules that must always hold
-1. Any two listeners see the events they share in the same order, whichever topics brought them: the order of emission, with each round finished before the next begins.
+1. Any two listeners see the events they share in the same order, whichever topics brought them, with each round finished before the next begins. That's the order of emission, except as rule 11 says.
 2. Within a round, a higher priority goes first, and equal priorities go in subscription order. General listeners and the followers of all the event's topics go together.
 3. A general listener has a turn at an event exactly when it has been subscribed from the emission until that turn.
 4. A listener with topics has a turn at an event exactly when it has followed at least one of that event's topics, without a break, from the emission until that turn.
@@ -12,8 +12,10 @@ None.
 6. A listener is never called after it's unsubscribed or its scope has ended, even midway through a round. However a subscription ends, it leaves all its topics.
 7. A one-shot listener is called at most once.
 8. A dispatch never makes more deliveries than its limit, and resuming gives the same sequence as never pausing, with topics too.
-9. A round doesn't go past listeners that follow only other topics, except once for one that left after the event reached the front of the queue. Following, leaving and unsubscribing don't go through other listeners or the queue.
+9. A round doesn't go past listeners that follow only other topics, except once for one that left after the event first reached the front of the queue. Following, leaving and unsubscribing don't go through other listeners or the queue, and emitting doesn't go through the queue.
 10. A topic with no followers and no queued events takes no memory.
+11. An urgent event is heard before the ordinary events that are waiting. An event is waiting until its round begins, with its first call of a listener.
+12. Urgent events keep their order of emission among themselves, and so do ordinary ones.
 
 ## Other rules
 The owner has settled these:
