@@ -1,0 +1,44 @@
+// A queue in which urgent items go ahead of ordinary ones. Each kind has a lane, so adding one
+// doesn't go through the others.
+
+pub type Queue<Item: Owned> {
+  ahead: Deque<Item>,  // The urgent items, after any first item that they weren't allowed to pass.
+  behind: Deque<Item>,
+}
+
+pub fn Queue.new() -> Queue<Item> { Queue { ahead: Deque(), behind: Deque() } }
+
+pub fn Queue.count(self) -> Size { @ahead.size + @behind.size }
+
+pub fn Queue.is_empty(self) -> Bool { @ahead.is_empty() and @behind.is_empty() }
+
+pub fn Queue.has_urgent(self) -> Bool { not @ahead.is_empty() }
+
+pub fn Queue.first(self) -> edit Item? {
+  if @ahead.is_empty() { return @behind.first() }
+  @ahead.first()
+}
+
+pub fn Queue.pop(edit self) -> Item? {
+  if @ahead.is_empty() { @behind.pop_front() } else { @ahead.pop_front() }
+}
+
+pub fn Queue.push(edit self, take item: Item) { @behind.push_back(item) }
+
+// Adds an item after the urgent ones. With `keeps_first`, the first item stays first, whatever its
+// kind.
+pub fn Queue.push_urgent(edit self, take item: Item, keeps_first: Bool) {
+  if keeps_first and @ahead.is_empty() {
+    if @behind.pop_front() is some(first) { @ahead.push_back(first) }
+  }
+
+  @ahead.push_back(item)
+}
+
+// Claims see the two lanes as one sequence.
+pub spec fn Queue.get(self, position: Int) -> Item? {
+  if position < @ahead.size { @ahead.get(position) } else { @behind.get(position - @ahead.size) }
+}
+
+// The position just after the last urgent item, or 0 if there's none.
+pub spec fn Queue.urgent_end(self) -> Int { @ahead.size }

@@ -1,0 +1,29 @@
+fn drained(take queue: Queue<Int>) -> List<Int> {
+  var items = List<Int>()
+  while queue.first() is some(first) {
+    items.push(first)
+    expect queue.pop() == items.last()
+  }
+
+  expect queue.is_empty() and not queue.has_urgent()
+  items
+}
+
+test "urgent items go first, and each kind keeps its order" {
+  var queue = Queue<Int>.new()
+  queue.push(1)
+  queue.push_urgent(2, keeps_first: false)
+  queue.push(3)
+  queue.push_urgent(4, keeps_first: false)
+  expect queue.count() == 4 and queue.has_urgent()
+  expect drained(queue) == [2, 4, 1, 3]
+}
+
+test "a first item that's kept is the only one that isn't passed" {
+  var queue = Queue<Int>.new()
+  queue.push(1)
+  queue.push(2)
+  queue.push_urgent(3, keeps_first: true)
+  queue.push_urgent(4, keeps_first: true)
+  expect drained(queue) == [1, 3, 4, 2]
+}
