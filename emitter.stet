@@ -238,14 +238,15 @@ pub fn Emitter.is_open(self, scope: Scope) -> Bool {
 }
 
 // Adds an event to the queue, for the general listeners and the followers of any of its topics.
-// Nobody hears it until a dispatch.
-pub fn Emitter.emit(edit self, take event: Event, topics: [Topic] = []) {
+// Nobody hears it until a dispatch. It goes to the back, unless it's `urgent`. Then it waits only
+// for a round that has begun, and for earlier urgent events.
+pub fn Emitter.emit(edit self, take event: Event, topics: [Topic] = [], urgent: Bool = false) {
   from topics
 
   claim @state.is_after_emit(old @state, event, topics)
   claim never panics
 
-  @state.emit(event, topics)
+  @state.emit(event, topics, urgent)
 }
 
 // Returns how many events are queued, including one that's partway through its round.
@@ -347,13 +348,14 @@ fn take_back<Event: Owned, Listener: Owned, Topic: Key + Copy>(
   returned
 }
 
-// Adds an event to the back of the queue, so it waits for the rounds of all earlier ones.
-pub fn Context.emit(edit self, take event: Event, topics: [Topic] = []) {
+// Adds an event to the back of the queue, so it waits for the rounds of all earlier ones. If it's
+// `urgent`, it waits only for the rest of this round, and for earlier urgent events.
+pub fn Context.emit(edit self, take event: Event, topics: [Topic] = [], urgent: Bool = false) {
   from topics
 
   claim @state.is_after_emit(old @state, event, topics)
 
-  @state.emit(event, topics)
+  @state.emit(event, topics, urgent)
 }
 
 // The rest work as the Emitter's methods do, and take effect at once.

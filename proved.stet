@@ -10,7 +10,7 @@ pub type Listener = List<Int>
 pub type Topic = Int
 
 pub type Action =
-  | emit(Int, List<Topic>)
+  | emit(Int, List<Topic>, Bool)
   | subscribe(Listener, Int, Bool, List<Topic>?)
   | subscribe_in(Scope, Listener, Int, Bool, List<Topic>?)
   | unsubscribe(Subscription)
@@ -42,7 +42,7 @@ fn act_out(
   actions = script.pop() else return true
   for action in actions {
     match action {
-      :emit(event, topics) => context.emit(event, topics)
+      :emit(event, topics, urgent) => context.emit(event, topics, urgent)
       :subscribe(added, priority, once, topics) => context.subscribe(added, priority, once, topics)
       :subscribe_in(scope, added, priority, once, topics) => _ = context.subscribe_in(
         scope, added, priority, once, topics,

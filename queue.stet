@@ -1,7 +1,7 @@
 // A queue in which urgent items go ahead of ordinary ones. Each kind has a lane, so adding one
 // doesn't go through the others.
 
-pub type Queue<Item: Owned> {
+pub type Queue<Item: Any> {
   ahead: Deque<Item>,  // The urgent items, after any first item that they weren't allowed to pass.
   behind: Deque<Item>,
 }
@@ -38,6 +38,10 @@ pub fn Queue.push_urgent(edit self, take item: Item, keeps_first: Bool) {
 // Claims see the two lanes as one sequence.
 pub spec fn Queue.get(self, position: Int) -> Item? {
   if position < @ahead.size { @ahead.get(position) } else { @behind.get(position - @ahead.size) }
+}
+
+pub spec fn Queue.at(self, position: Int) -> Item {
+  if position < @ahead.size { @ahead[position] } else { @behind[position - @ahead.size] }
 }
 
 // The position just after the last urgent item, or 0 if there's none.

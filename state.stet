@@ -4,6 +4,7 @@
 // calls in emitter.stet claim the same.
 
 import ./followers { Followers }
+import ./queue { Queue }
 import ./roster { Rank, Roster }
 
 // Identifies one subscription. An emitter never gives out the same one twice, but nothing ties it
@@ -51,9 +52,10 @@ pub type State<Event: Owned, Listener: Owned, Topic: Key + Copy> {
   next_number: Int,  // Subscribing or following takes a number, which serves as its time.
   scopes: Map<Scope, Set<Subscription>>,  // The members of each scope that hasn't ended.
   scopes_made: Int,
-  queue: Deque<Queued<Event, Topic>>,  // An event stays at the front until its round is over.
+  queue: Queue<Queued<Event, Topic>>,  // An event stays at the front throughout its round.
   invited: List<Rank>,  // The followers who had a turn when that event reached the front, in order.
   last_called: Rank?,  // How far that round has got. A rank stays meaningful if its owner leaves.
+  set_aside: List<Rank>?,  // The `invited` of an event that lost the front to urgent ones.
   history: ProofOnly<History<Event>>,
 }
   claim @subscribers.is_valid()
@@ -90,8 +92,8 @@ pub type State<Event: Owned, Listener: Owned, Topic: Key + Copy> {
 
   // The queue holds the latest events, in the order that they were emitted. The first is lent to
   // each Delivery, so it's the Emitter that claims to have that one back.
-  claim @queue.size <= @history.emitted.size
-  claim every i in 1..@queue.size { @holds_event(i) }
+  claim @queue.count() <= @history.emitted.size
+  claim every i in 1..@queue.count() { @holds_event(i) }
 
   claim every pub method except [begin_delivery, end_delivery] {
     if (old self).holds_current_event() { @holds_current_event() }
@@ -129,7 +131,7 @@ pub type State<Event: Owned, Listener: Owned, Topic: Key + Copy> {
 
   // Only an emission adds turns, and only a delivery, the end of a round, the end of a subscription
   // or leaving a topic takes any away.
-  claim every i in 0..@queue.size { @queue[i].audience <= @next_number }
+  claim every i in 0..@queue.count() { @queue.at(i).audience <= @next_number }
   claim every pub method except [emit, advance, begin_delivery, leave] { @keeps_turns(old self) }
   claim every pub method except [emit, advance, begin_delivery] { @keeps_topic_turns(old self) }
 
@@ -160,9 +162,10 @@ pub fn State.new() -> State<Event, Listener, Topic> {
     next_number: 0,
     scopes: Map(),
     scopes_made: 0,
-    queue: Deque(),
+    queue: Queue.new(),
     invited: [],
     last_called: none,
+    set_aside: none,
     history: proof_only(History { emitted: [], one_shots: [], calls: [] }),
   }
 }
@@ -181,7 +184,7 @@ pub spec fn State.is_new(self) -> Bool {
 pub fn State.queued_count(self) -> Size {
   claim result == @history.emitted.size - @round()
 
-  @queue.size
+  @queue.count()
 }
 
 pub fn State.subscription_count(self) -> Size {
@@ -453,7 +456,7 @@ pub spec fn State.is_after_end_scope(
     }
 }
 
-pub fn State.emit(edit self, take event: Event, topics: [Topic]) {
+pub fn State.emit(edit self, take event: Event, topics: [Topic], urgent: Bool) {
   from topics
 
   claim @is_after_emit(old self, event, topics)
@@ -462,8 +465,16 @@ pub fn State.emit(edit self, take event: Event, topics: [Topic]) {
   @history = proof_only(History { ..@history, emitted: @history.emitted + [event] })
   distinct = if topics.is_empty() { none } else { some(Box.of(Set.of(topics))) }
   queued = Queued { event, audience: @next_number, topics: distinct }
-  if @queue.is_empty() { @invited = queued.invitations(@followers) }
-  @queue.push_back(queued)
+  has_begun = @last_called is not none
+  if @queue.is_empty() {
+    @invited = queued.invitations(@followers)
+  } else if urgent and not has_begun and not @queue.has_urgent() {
+    // An event may lose the front many times, so its followers aren't listed again.
+    @set_aside = replace(edit @invited, queued.invitations(@followers))
+  }
+
+  // If a round were interrupted, its listeners would disagree about which event came first.
+  if urgent { @queue.push_urgent(queued, keeps_first: has_begun) } else { @queue.push(queued) }
 }
 
 // The event goes to the back of the queue. The general listeners get a turn, as does everyone who
@@ -475,7 +486,7 @@ pub spec fn State.is_after_emit(
   topics: [Topic],
 ) -> Bool {
   identical(@history.emitted, before.history.emitted + [event])
-    and @queue.size == before.queue.size + 1
+    and @queue.count() == before.queue.count() + 1
     and identical(@subscribers, before.subscribers)
     and (every call: Call, topic: Topic {
       if call.round == before.history.emitted.size {
@@ -536,14 +547,16 @@ pub fn State.advance(edit self, wants: fn(Listener, Event) -> Bool) -> Subscript
   claim never panics
 
   while not @queue.is_empty() {
-    decreases @queue.size
+    decreases @queue.count()
 
     if @next_in_round(wants) is some(rank) { return Subscription { rank } }
     spec before = self
-    _ = @queue.pop_front()
+    _ = @queue.pop()
     @last_called = none
-    @invited = if @queue.first() is some(next) { next.invitations(@followers) } else { [] }
-    prove every i in 0..@queue.size { before.holds_event(i + 1) and @holds_event(i) }
+    listed = if @queue.has_urgent() { none } else { @set_aside.take() }
+    @invited = listed
+      else if @queue.first() is some(next) { next.invitations(@followers) } else { [] }
+    prove every i in 0..@queue.count() { before.holds_event(i + 1) and @holds_event(i) }
   }
 
   none
@@ -781,14 +794,14 @@ spec fn Subscription.precedes(self, other: Subscription) -> Bool {
 }
 
 // The round of the event at the front of the queue.
-pub spec fn State.round(self) -> Int { @history.emitted.size - @queue.size }
+pub spec fn State.round(self) -> Int { @history.emitted.size - @queue.count() }
 
 // The event of that round, or none if the queue is empty.
 pub spec fn State.current_event(self) -> Event? { @history.emitted.get(@round()) }
 
 // Whether that event is at the front of the queue, and not away in a Delivery.
 pub spec fn State.holds_current_event(self) -> Bool {
-  if @queue.size > 0 { @holds_event(0) }
+  if @queue.count() > 0 { @holds_event(0) }
 }
 
 spec fn State.holds_event(self, position: Int) -> Bool {
@@ -810,9 +823,9 @@ pub spec fn State.is_waiting(self, call: Call) -> Bool {
     and call.round < @history.emitted.size
     and @is_subscribed(call.subscription)
     and if @is_general(call.subscription) {
-      call.subscription.number() < @queue[call.round - @round()].audience
+      call.subscription.number() < @queue.at(call.round - @round()).audience
     } else {
-      @queue[call.round - @round()].reaches(call.subscription.rank, @followers)
+      @queue.at(call.round - @round()).reaches(call.subscription.rank, @followers)
     }
 }
 
@@ -821,12 +834,12 @@ pub spec fn State.is_waiting(self, call: Call) -> Bool {
 pub spec fn State.is_waiting_on(self, call: Call, topic: Topic) -> Bool {
   not @is_past(call)
     and call.round < @history.emitted.size
-    and @queue[call.round - @round()].topics is some(topics)
+    and @queue.at(call.round - @round()).topics is some(topics)
     and topics.has(topic)
     and @followers.has_followed(
       call.subscription.rank,
       topic,
-      @queue[call.round - @round()].audience,
+      @queue.at(call.round - @round()).audience,
     )
 }
 
@@ -845,7 +858,7 @@ pub spec fn State.is_due(self, call: Call, wants: fn(Listener, Event) -> Bool) -
   @is_waiting(call)
     and @subscriber(call.subscription) is some(found)
     and found.listener is some(listener)
-    and @queue[call.round - @round()].event is some(event)
+    and @queue.at(call.round - @round()).event is some(event)
     and wants(listener, event)
 }
 
@@ -949,7 +962,7 @@ pub spec fn State.keeps_scopes(self, before: State<Event, Listener, Topic>) -> B
 
 // Whether the same events are queued, since those are always the latest that were emitted.
 pub spec fn State.keeps_events(self, before: State<Event, Listener, Topic>) -> Bool {
-  @queue.size == before.queue.size and identical(@history.emitted, before.history.emitted)
+  @queue.count() == before.queue.count() and identical(@history.emitted, before.history.emitted)
 }
 
 pub spec fn State.keeps_calls(self, before: State<Event, Listener, Topic>) -> Bool {

@@ -77,6 +77,7 @@ fn handle(edit _listener: Int, _event: Int, edit context: Context<Int, Int, Text
   context.leave(context.subscription, "hall")
   _ = (context.is_following(context.subscription, "hall"), context.follower_count("hall"))
   context.emit(2, topics: ["cellar"])
+  context.emit(5, urgent: true)
 }
 
 fn main() {
@@ -87,6 +88,7 @@ fn main() {
   bus.leave(subscription, "attic")
   _ = (bus.is_following(subscription, "hall"), bus.follower_count("hall"))
   bus.emit(1, topics: ["hall"])
+  bus.emit(6, urgent: true)
   _ = bus.dispatch_at_most(1, handle)
   bus.dispatch(handle)
   _ = (bus.is_open(scope), bus.is_subscribed(subscription), bus.listener(subscription))
