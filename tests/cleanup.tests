@@ -33,6 +33,24 @@ test "an event with a cleanup is released once every listener has heard it" {
   expect Journal.entries == [:heard(0), :heard(0), :event_released(0)]
 }
 
+test "an urgent event is released after its own round, and one that it passes is kept for later" {
+  var bus = Bus.new(wants)
+  bus.subscribe(Listener { number: 0 })
+  bus.emit(Event { number: 0 })
+  bus.emit(Event { number: 1 })
+  bus.emit(Event { number: 3 }, urgent: true)
+  bus.dispatch((edit _listener, event, edit context) => {
+    Journal.note(:heard(event.number))
+    if event.number == 0 { context.emit(Event { number: 4 }, urgent: true) }
+  })
+
+  expect Journal.entries == [3, 0, 4, 1].flat_map(n => [Entry.heard(n), :event_released(n)])
+
+  bus.emit(Event { number: 5 }, urgent: true)
+  _ = take bus
+  expect Journal.entries.count(entry => entry == :event_released(5)) == 1
+}
+
 type Action =
   | emit
   | emit_on_topic

@@ -17,7 +17,7 @@ data Call { listener: Int, event: Int, earlier_calls: Int }
 data Request { color: Color?, priority: Priority, once: Bool, scope: u16?, topics: List<Topic>? }
 
 type Action =
-  | emit(Color, List<Topic>)
+  | emit(Color, List<Topic>, Bool)  // The Bool says whether it's urgent.
   | subscribe(Request)
   | unsubscribe(u16)
   | follow(u16, Topic)
@@ -49,7 +49,7 @@ data Member {
   calls: Int = 0,
 }
 
-data Turn { event: Event, member: Int, topics: Set<Topic> }
+data Turn { event: Event, is_urgent: Bool, member: Int, topics: Set<Topic> }
 
 fn Member.follows(self, topic: Topic) -> Bool { @is_live and @topics.has(topic) }
 
@@ -65,18 +65,25 @@ data Model {
 
 fn Model.act(edit self, action: Action) {
   match action {
-    :emit(color, topics) => {
+    :emit(color, topics, is_urgent) => {
       numbers = List.filled_by(@members.size, number => number)
       for member in numbers.sorted_by(number => -@members[number].request.priority) {
         followed = Set.of(topics).intersection(@members[member].topics)
         @turns.push_back(Turn {
           event: Event { number: @events_made, color },
+          is_urgent,
           member,
           topics: followed,
         })
       }
 
       @events_made += 1
+
+      // The round that has begun goes first, and then the urgent events. The sort is stable.
+      begun = @log.last()?.event
+      @turns = Deque.of(
+        @turns.into_list().sorted_by(turn => (turn.event.number != begun, not turn.is_urgent))
+      )
     }
     :subscribe(request) => {
       scope = if request.scope is some(choice) { pick(choice, @is_open.size) } else { none }
@@ -173,7 +180,7 @@ fn User.next_event(edit self, color: Color) -> Event {
 
 fn User.act(edit self, edit bus: Bus, action: Action) {
   match action {
-    :emit(color, topics) => bus.emit(@next_event(color), topics)
+    :emit(color, topics, urgent) => bus.emit(@next_event(color), topics, urgent)
     :subscribe(Request { color, priority, once, scope, topics }) => {
       listener = Listener { number: @subscriptions.size, color }
       @subscriptions.push(match picked(scope, @scopes) {
@@ -211,7 +218,7 @@ fn User.act(edit self, edit bus: Bus, action: Action) {
 
 fn User.react(edit self, edit context: Context<Event, Listener, Topic>, action: Action) {
   match action {
-    :emit(color, topics) => context.emit(@next_event(color), topics)
+    :emit(color, topics, urgent) => context.emit(@next_event(color), topics, urgent)
     :subscribe(Request { color, priority, once, scope, topics }) => {
       listener = Listener { number: @subscriptions.size, color }
       @subscriptions.push(match picked(scope, @scopes) {
@@ -339,6 +346,11 @@ fn random_request(edit rng: random.Rng, has_topics: Bool) -> Request {
   }
 }
 
+fn random_emit(edit rng: random.Rng, has_topics: Bool) -> Action {
+  topics = if has_topics { random_topics(edit rng) } else { [] }
+  :emit(Color.all[rng.below(2)], topics, rng.below(4) == 0)
+}
+
 fn random_move(edit rng: random.Rng) -> Action {
   (choice, topic) = (u16(rng.below(65_536)), Topic.all[rng.below(3)])
   if rng.below(2) == 0 { :follow(choice, topic) } else { :leave(choice, topic) }
@@ -346,12 +358,12 @@ fn random_move(edit rng: random.Rng) -> Action {
 
 fn random_action(edit rng: random.Rng, has_topics: Bool) -> Action {
   match rng.below(if has_topics { 24 } else { 12 }) {
-    0..=3 => :emit(Color.all[rng.below(2)], if has_topics { random_topics(edit rng) } else { [] })
+    0..=3 => random_emit(edit rng, has_topics)
     4..=7 => :subscribe(random_request(edit rng, has_topics))
     8 | 9 => :unsubscribe(u16(rng.below(65_536)))
     10 => :open_scope
     11 => :end_scope(u16(rng.below(65_536)))
-    12..=15 => :emit(Color.all[rng.below(2)], random_topics(edit rng))
+    12..=15 => random_emit(edit rng, has_topics)
     else => random_move(edit rng)
   }
 }
@@ -385,7 +397,7 @@ test "it agrees with the model while a few listeners move between topics" {
   var steps =
     List.filled_by(4, _ => Step.act(:subscribe(random_request(edit rng, has_topics: true))))
   for _ in 0..60 {
-    steps.push(:act(:emit(Color.all[rng.below(2)], random_topics(edit rng))))
+    steps.push(:act(random_emit(edit rng, has_topics: true)))
     steps.push(:act(random_move(edit rng)))
     steps.push(:dispatch_at_most(u8(rng.below(2))))
   }
@@ -403,7 +415,8 @@ test "pausing anywhere gives the same sequence as never pausing" (
 ) {
   var bus = Bus.new(wants), user = User {}
   for request in requests { user.act(edit bus, :subscribe(request)) }
-  for action in actions + [Action.emit(:red, [:hall, :attic]), Action.emit(:blue, [])] {
+  for action in actions
+      + [Action.emit(:red, [:hall, :attic], false), Action.emit(:blue, [], false)] {
     user.act(edit bus, action)
   }
 
