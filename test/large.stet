@@ -60,6 +60,16 @@ fn burst_from_a_handler() -> Bool {
   is_in_order and next == size
 }
 
+// The owner's case 8 for urgent events. The even numbers arrive in order, and then the odd ones.
+fn half_urgent() -> Bool {
+  var bus = Bus.new(wants_all)
+  bus.subscribe(0)
+  for n in 1..=size { bus.emit(n, urgent: n % 2 == 0) }
+  var heard = List<Int>()
+  bus.dispatch((edit _listener, event, edit _context) => heard.push(event))
+  heard == List.filled_by(size / 2, n => 2 * n + 2) + List.filled_by(size / 2, n => 2 * n + 1)
+}
+
 fn endless_cascade() -> Bool {
   var bus = Bus.new(wants_all)
   for n in 0..10 { bus.subscribe(n) }
@@ -93,6 +103,7 @@ fn main() {
   run("a million listeners in one scope", () => one_scope())
   run("a million queued events", () => long_queue())
   run("a million events from one handler", () => burst_from_a_handler())
+  run("a million events, half of them urgent", () => half_urgent())
   run("a million deliveries of a cascade", () => endless_cascade())
   run("a thousand events past a thousand listeners", () => choosy_listeners())
 }

@@ -78,6 +78,22 @@ fn leaving_a_crowd() -> Bool {
   moves == monsters and bus.end_scope(scope) and bus.follower_count(1) == 0
 }
 
+// An event for a crowded hall reaches the front at every pause, and an urgent one then passes it.
+fn passing_a_crowd() -> Bool {
+  var bus = Bus.new(wants_all)
+  for n in 0..monsters { bus.subscribe(n, topics: [hall, n]) }
+  bus.emit(hall, topics: [hall])
+  var hits = 0
+  for n in 0..monsters {
+    bus.emit(n, topics: [n], urgent: true)
+    _ = bus.dispatch_at_most(1, (edit listener, event, edit _context) => {
+      if listener == n and event == n { hits += 1 }
+    })
+  }
+
+  hits == monsters and drain(edit bus) == monsters
+}
+
 fn run<E>(name: Str, passes: fn() -> Bool fails E) fails E {
   start = Clock.monotonic()
   if not passes() { panic("a large run gave the wrong result") }
@@ -90,4 +106,5 @@ fn main() {
   run("one event on 200,000 topics", () => a_blast())
   run("one follower of 200,000 topics", () => a_watcher_of_all())
   run("200,000 followers leaving one topic", () => leaving_a_crowd())
+  run("200,000 urgent events passing one for 200,000 followers", () => passing_a_crowd())
 }
