@@ -76,7 +76,8 @@ pub unique type Context<Event: Owned, Listener: Owned, Topic: Key + Copy = ()> {
   internal readonly state: Box<State<Event, Listener, Topic>>,
   internal readonly event: ProofOnly<Event?>,  // The event that's being delivered.
 }
-  // The round doesn't move on while a handler runs.
+  // The round doesn't move on while a handler runs, and no urgent event can pass it.
+  claim @state.has_round_begun()
   claim @event is not none and identical(@event, @state.current_event())
   claim every other: Subscription {
     if @state.has_lent(other) { other == @subscription }
@@ -243,7 +244,7 @@ pub fn Emitter.is_open(self, scope: Scope) -> Bool {
 pub fn Emitter.emit(edit self, take event: Event, topics: [Topic] = [], urgent: Bool = false) {
   from topics
 
-  claim @state.is_after_emit(old @state, event, topics)
+  claim @state.is_after_emit(old @state, event, topics, urgent)
   claim never panics
 
   @state.emit(event, topics, urgent)
@@ -353,7 +354,7 @@ fn take_back<Event: Owned, Listener: Owned, Topic: Key + Copy>(
 pub fn Context.emit(edit self, take event: Event, topics: [Topic] = [], urgent: Bool = false) {
   from topics
 
-  claim @state.is_after_emit(old @state, event, topics)
+  claim @state.is_after_emit(old @state, event, topics, urgent)
 
   @state.emit(event, topics, urgent)
 }

@@ -152,10 +152,10 @@ pub fn describe_step(edit bus: Bus, edit handler: Handler) -> Bool {
 // Whether the handler got this call's listener and event, and an emitter with no other change.
 spec fn Visit.is_lent_from(self, before: State<Int, Listener, Topic>, call: Call) -> Bool {
   @subscription == call.subscription
-    and before.emitted().get(call.round) == @event
+    and before.rounds().get(call.round)?.event == @event
     and before.listener(call.subscription) == @given.listener
     and @given.state.is_after_begin_delivery(before, call)
-    and @given.state.emitted() == before.emitted()
+    and @given.state.rounds() == before.rounds()
     and @given.state.keeps_scopes(before)
     and @given.state.keeps_topics(before)
     and @given.state.revives_nothing(before)

@@ -3,6 +3,7 @@
 // What a method promises is written once, in an `is_after_` function below it, since the public
 // calls in emitter.stet claim the same.
 
+import sorted { SortedMap }
 import ./followers { Followers }
 import ./queue { Queue }
 import ./roster { Rank, Roster }
@@ -89,17 +90,47 @@ pub type State<Event: Owned, Listener: Owned, Topic: Key + Copy> {
   claim @invited.is_sorted()
   claim every rank in @invited { rank.1 < @next_number and not @subscribers.general.has(rank) }
   claim if @queue.first() is some(queued) { queued.is_covered_by(@invited, @followers) }
+  claim if @set_aside is some(listed) {
+    listed.is_sorted()
+      and (every rank in listed { rank.1 < @next_number and not @subscribers.general.has(rank) })
+      and @queue.has_urgent()
+      and @queue.get(@queue.urgent_end()) is some(passed)
+      and passed.is_covered_by(listed, @followers)
+  }
 
-  // The queue holds the latest events, in the order that they were emitted. The first is lent to
-  // each Delivery, so it's the Emitter that claims to have that one back.
-  claim @queue.count() <= @history.emitted.size
+  // The queue holds the events of the last rounds, in order. The first is lent to each Delivery, so
+  // it's the Emitter that claims to have that one back.
+  claim @queue.count() <= @history.rounds.size
   claim every i in 1..@queue.count() { @holds_event(i) }
+  claim @has_round_begun() or @holds_current_event()
 
   claim every pub method except [begin_delivery, end_delivery] {
     if (old self).holds_current_event() { @holds_current_event() }
   }
 
-  // Calls go by event, then by priority, and then by subscription order. So none is repeated, and
+  // Rounds go in the order of emission, except that an urgent event may pass an ordinary one.
+  claim every later in 0..@history.rounds.size {
+    every earlier in 0..later { @history.rounds[earlier].may_precede(@history.rounds[later]) }
+  }
+
+  claim every emission in @history.rounds { emission.number < @history.rounds.size }
+
+  // The urgent events are ahead of all the ordinary ones that are queued, except for one that a
+  // listener has already heard.
+  claim every round in @round()..@history.rounds.size {
+    if round < @round_for(urgent: true) {
+      @history.rounds[round].is_urgent or (round == @round() and @has_round_begun())
+    } else {
+      not @history.rounds[round].is_urgent
+    }
+  }
+
+  // Only a delivery begins a round, so a pause's look at the next event doesn't.
+  claim every pub method except [begin_delivery] {
+    if @has_round_begun() { (old self).has_round_begun() and @round() == old @round() }
+  }
+
+  // Calls go by round, then by priority, and then by subscription order. So none is repeated, and
   // no two listeners can disagree about which of two events came first.
   claim every later in 0..@history.calls.size {
     every earlier in 0..later { @history.calls[earlier].precedes(@history.calls[later]) }
@@ -138,7 +169,7 @@ pub type State<Event: Owned, Listener: Owned, Topic: Key + Copy> {
   // No call rewrites the history, changes the queue, opens or ends a scope, or changes who follows
   // what, unless that's its job.
   claim every pub method except [begin_delivery] { @keeps_calls(old self) }
-  claim every pub method except [emit] { identical(@history.emitted, old @history.emitted) }
+  claim every pub method except [emit] { identical(@history.rounds, old @history.rounds) }
   claim every pub method except [emit, advance] { @keeps_events(old self) }
   claim every pub method except [open_scope, end_scope] { @keeps_scopes(old self) }
   claim every pub method except [subscribe, subscribe_in, follow, leave] { @keeps_topics(old self) }
@@ -166,7 +197,7 @@ pub fn State.new() -> State<Event, Listener, Topic> {
     invited: [],
     last_called: none,
     set_aside: none,
-    history: proof_only(History { emitted: [], one_shots: [], calls: [] }),
+    history: proof_only(History { rounds: [], one_shots: [], calls: [] }),
   }
 }
 
@@ -174,7 +205,7 @@ pub spec fn State.is_new(self) -> Bool {
   (every subscription: Subscription { not @is_subscribed(subscription) })
     and (every scope: Scope { not @is_open(scope) })
     and @queue.is_empty()
-    and @history.emitted.is_empty()
+    and @history.rounds.is_empty()
     and @history.calls.is_empty()
 }
 
@@ -182,7 +213,7 @@ pub spec fn State.is_new(self) -> Bool {
 // change what those mean.
 
 pub fn State.queued_count(self) -> Size {
-  claim result == @history.emitted.size - @round()
+  claim result == @history.rounds.size - @round()
 
   @queue.count()
 }
@@ -459,12 +490,13 @@ pub spec fn State.is_after_end_scope(
 pub fn State.emit(edit self, take event: Event, topics: [Topic], urgent: Bool) {
   from topics
 
-  claim @is_after_emit(old self, event, topics)
+  claim @is_after_emit(old self, event, topics, urgent)
   claim never panics
 
-  @history = proof_only(History { ..@history, emitted: @history.emitted + [event] })
+  @history = proof_only(@history.with_round(@round_for(urgent), event, urgent))
   distinct = if topics.is_empty() { none } else { some(Box.of(Set.of(topics))) }
   queued = Queued { event, audience: @next_number, topics: distinct }
+  spec added = queued
   has_begun = @last_called is not none
   if @queue.is_empty() {
     @invited = queued.invitations(@followers)
@@ -475,34 +507,42 @@ pub fn State.emit(edit self, take event: Event, topics: [Topic], urgent: Bool) {
 
   // If a round were interrupted, its listeners would disagree about which event came first.
   if urgent { @queue.push_urgent(queued, keeps_first: has_begun) } else { @queue.push(queued) }
+
+  spec place = old @round_for(urgent) - old @round()
+  prove identical(@queue.at(place), added)
+  prove every i in 0..place { identical(@queue.at(i), (old @queue).at(i)) }
+  prove every i in place + 1..@queue.count() { identical(@queue.at(i), (old @queue).at(i - 1)) }
 }
 
-// The event goes to the back of the queue. The general listeners get a turn, as does everyone who
-// now follows one of its topics.
+// The event takes its round, and those that it passes each move back by one, with the turns that
+// they had. The general listeners get a turn, as does everyone who now follows one of its topics.
 pub spec fn State.is_after_emit(
   self,
   before: State<Event, Listener, Topic>,
   event: Event,
   topics: [Topic],
+  urgent: Bool,
 ) -> Bool {
-  identical(@history.emitted, before.history.emitted + [event])
+  round = before.round_for(urgent)
+  emission = Emission { event, is_urgent: urgent, number: before.history.rounds.size }
+  @history.adds_round(before.history, round, emission)
     and @queue.count() == before.queue.count() + 1
     and identical(@subscribers, before.subscribers)
     and (every call: Call, topic: Topic {
-      if call.round == before.history.emitted.size {
+      if call.round == round {
         @is_waiting_on(call, topic)
           == (topics.has(topic) and @is_following(call.subscription, topic))
       } else {
-        @is_waiting_on(call, topic) == before.is_waiting_on(call, topic)
+        @is_waiting_on(call, topic) == before.is_waiting_on(call.before_adding(round), topic)
       }
     })
     and every call: Call {
-      if call.round == before.history.emitted.size {
+      if call.round == round {
         @is_waiting(call)
           == (@is_general(call.subscription)
             or any topic in topics { @is_following(call.subscription, topic) })
       } else {
-        @is_waiting(call) == before.is_waiting(call)
+        @is_waiting(call) == before.is_waiting(call.before_adding(round))
       }
     }
 }
@@ -617,11 +657,48 @@ inline fn State.next_general(
 
   queued = try @queue.first()
   event = try queued.event  // An Emitter is proved to hold it, as it does every listener.
-  everyone = @subscribers.general.iter()
+  first_willing(@subscribers.general, wants, event, queued.audience, after, before)
+}
+
+// This is given only what it searches, since State's claims would swamp the proof of its loop.
+inline fn first_willing<Event: Owned, Listener: Owned>(
+  general: SortedMap<Rank, Subscriber<Listener>>,
+  wants: fn(Listener, Event) -> Bool,
+  event: Event,
+  audience: Int,
+  after: Rank?,
+  before: Rank?,
+) -> Rank? {
+  claim if general.is_valid() and result is some(rank) {
+    is_between(rank, after, before)
+      and rank.1 < audience
+      and general.get(rank)?.listener is some(listener)
+      and wants(listener, event)
+  }
+
+  claim every other: Rank {
+    if general.is_valid()
+        and is_between(other, after, before)
+        and other.1 < audience
+        and general.get(other)?.listener is some(listener)
+        and wants(listener, event) {
+      result is some(rank) and rank <= other
+    }
+  }
+
+  everyone = general.iter()
   later = if after is some(rank) { everyone.greater_than(rank) } else { everyone }
   between = if before is some(rank) { later.less_than(rank) } else { later }
+  prove every other: Rank {
+    if general.is_valid()
+        and is_between(other, after, before)
+        and general.get(other) is some(found) {
+      any entry in between.entries() { entry.key == other and identical(entry.value, found) }
+    }
+  }
+
   for entry in between {
-    if entry.key.1 < queued.audience
+    if entry.key.1 < audience
         and entry.value.listener is some(listener)
         and wants(listener, event) {
       return entry.key
@@ -686,6 +763,7 @@ pub spec fn State.is_after_begin_delivery(
   call: Call,
 ) -> Bool {
   @history.calls == before.history.calls + [call]
+    and @has_round_begun()
     and @is_subscribed(call.subscription) == (not @history.one_shots.has(call.subscription))
     and @is_subscribed(call.subscription) == (before.subscriber(call.subscription)?.once == false)
     and @keeps_others(before, call.subscription)
@@ -708,6 +786,7 @@ pub fn State.end_delivery(edit self, take delivery: Delivery<Event, Listener>) {
   claim @is_after_end_delivery(old self, old delivery.subscription, old delivery.listener)
   claim if identical(some(old delivery.event), @current_event()) { @holds_current_event() }
 
+  if @last_called is none { panic("a delivery begins its round") }
   edit queued = @queue.first() else panic("a round outlasts its deliveries")
   queued.event = take delivery.event
   return_listener(edit @subscribers, delivery.subscription.rank, take delivery.listener)
@@ -775,13 +854,41 @@ pub spec fn State.is_after_end_delivery(
 
 // All that has happened to an emitter.
 spec data History<Event: Owned> {
-  emitted: List<Event>,
+  rounds: List<Emission<Event>>,  // Those that are over, and then those of the queued events.
   one_shots: List<Subscription>,
   calls: List<Call>,
 }
 
-// A call of one listener with one event. The round is that event's position in `emitted`.
+// Its number is how many events were emitted before it.
+pub spec data Emission<Event: Owned> { event: Event, is_urgent: Bool, number: Int }
+
+spec fn Emission.may_precede(self, other: Emission<Event>) -> Bool {
+  @number < other.number or (@is_urgent and not other.is_urgent)
+}
+
+spec fn History.with_round(self, round: Int, event: Event, is_urgent: Bool) -> History<Event> {
+  emission = Emission { event, is_urgent, number: @rounds.size }
+  History { ..self, rounds: @rounds[..round] + [emission] + @rounds[round..] }
+}
+
+// Whether just this round was added, and after every round that has had a call.
+spec fn History.adds_round(
+  self,
+  before: History<Event>,
+  round: Int,
+  emission: Emission<Event>,
+) -> Bool {
+  identical(@rounds, before.rounds[..round] + [emission] + before.rounds[round..])
+    and every call in before.calls { call.round < round }
+}
+
+// A call of one listener with one event. The round is that event's position in `rounds`.
 pub spec data Call { round: Int, subscription: Subscription }
+
+// The same turn, as it was numbered before a round was added.
+spec fn Call.before_adding(self, added: Int) -> Call {
+  Call { ..self, round: if @round > added { @round - 1 } else { @round } }
+}
 
 spec fn Call.precedes(self, other: Call) -> Bool {
   if @round != other.round { return @round < other.round }
@@ -794,10 +901,19 @@ spec fn Subscription.precedes(self, other: Subscription) -> Bool {
 }
 
 // The round of the event at the front of the queue.
-pub spec fn State.round(self) -> Int { @history.emitted.size - @queue.count() }
+pub spec fn State.round(self) -> Int { @history.rounds.size - @queue.count() }
 
-// The event of that round, or none if the queue is empty.
-pub spec fn State.current_event(self) -> Event? { @history.emitted.get(@round()) }
+// Whether a listener has been called in that round.
+pub spec fn State.has_round_begun(self) -> Bool { @last_called is not none }
+
+// The round that a new event would take. State's claims about the order allow no other.
+spec fn State.round_for(self, urgent: Bool) -> Int {
+  if not urgent { return @history.rounds.size }
+  @round() + max(@queue.urgent_end(), if @has_round_begun() { 1 } else { 0 })
+}
+
+// The event at the front of the queue, or none if the queue is empty.
+pub spec fn State.current_event(self) -> Event? { @history.rounds.get(@round())?.event }
 
 // Whether that event is at the front of the queue, and not away in a Delivery.
 pub spec fn State.holds_current_event(self) -> Bool {
@@ -807,7 +923,7 @@ pub spec fn State.holds_current_event(self) -> Bool {
 spec fn State.holds_event(self, position: Int) -> Bool {
   @queue.get(position) is some(queued)
     and queued.event is some(event)
-    and identical(some(event), @history.emitted.get(@round() + position))
+    and identical(some(event), @history.rounds.get(@round() + position)?.event)
 }
 
 // Whether a call's turn has gone by.
@@ -820,7 +936,7 @@ spec fn State.is_past(self, call: Call) -> Bool {
 // emission: as a general listener, or as a follower of one of the event's topics.
 pub spec fn State.is_waiting(self, call: Call) -> Bool {
   not @is_past(call)
-    and call.round < @history.emitted.size
+    and call.round < @history.rounds.size
     and @is_subscribed(call.subscription)
     and if @is_general(call.subscription) {
       call.subscription.number() < @queue.at(call.round - @round()).audience
@@ -833,7 +949,7 @@ pub spec fn State.is_waiting(self, call: Call) -> Bool {
 // that since the emission.
 pub spec fn State.is_waiting_on(self, call: Call, topic: Topic) -> Bool {
   not @is_past(call)
-    and call.round < @history.emitted.size
+    and call.round < @history.rounds.size
     and @queue.at(call.round - @round()).topics is some(topics)
     and topics.has(topic)
     and @followers.has_followed(
@@ -876,7 +992,7 @@ pub spec fn State.is_next(self, call: Call, wants: fn(Listener, Event) -> Bool) 
     and every other: Call { not (@is_due(other, wants) and other.precedes(call)) }
 }
 
-pub spec fn State.emitted(self) -> [Event] { @history.emitted }
+pub spec fn State.rounds(self) -> [Emission<Event>] { @history.rounds }
 
 pub spec fn State.calls(self) -> [Call] { @history.calls }
 
@@ -960,9 +1076,9 @@ pub spec fn State.keeps_scopes(self, before: State<Event, Listener, Topic>) -> B
   every scope: Scope { @is_open(scope) == before.is_open(scope) }
 }
 
-// Whether the same events are queued, since those are always the latest that were emitted.
+// Whether the same events are queued, since those always have the last rounds.
 pub spec fn State.keeps_events(self, before: State<Event, Listener, Topic>) -> Bool {
-  @queue.count() == before.queue.count() and identical(@history.emitted, before.history.emitted)
+  @queue.count() == before.queue.count() and identical(@history.rounds, before.history.rounds)
 }
 
 pub spec fn State.keeps_calls(self, before: State<Event, Listener, Topic>) -> Bool {
