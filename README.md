@@ -1,5 +1,5 @@
 # emitter
-A typed event emitter with priorities, one-shot listeners, scopes and topics. Events wait in a queue, and each one finishes its round of the listeners before the next begins. So all listeners see events in one order, even when they emit events themselves.
+A typed event emitter with priorities, one-shot listeners, scopes, topics and urgent events. Events wait in a queue, and each one finishes its round of the listeners before the next begins. So all listeners see events in one order, even when they emit events themselves.
 
 You bring an event type and a listener type, and two functions: one that says whether a listener wants an event, and one that handles it. Add the package with `stet add DIR local/emitter`, where DIR is this folder.
 
@@ -93,10 +93,51 @@ The rat knocks over a barrel.
 - Changing topics keeps a subscription's listener, scope and place in the order. It stays subscribed after it leaves its last topic, and leaves all of them when it ends.
 - A handler's third parameter is then a `Context<Event, Listener, Topic>`.
 
+## Urgent events
+Some events can't wait behind a backlog. Emit one with `urgent: true`, and it goes ahead of the ordinary events that are waiting.
+
+```stet
+import local/emitter { Emitter }
+
+type Event = attack(Text) | orc_died
+type Listener = orc | narrator
+
+fn wants(_listener: Listener, _event: Event) -> Bool { true }
+
+fn main() {
+  var game = Emitter<Event, Listener>.new(wants)
+  game.subscribe(:orc, once: true)
+  game.subscribe(:narrator)
+
+  game.emit(:attack("An arrow"))
+  game.emit(:attack("A spear"))
+  game.dispatch((edit listener, event, edit context) => {
+    match (listener, event) {
+      (:orc, _) => context.emit(:orc_died, urgent: true)
+      (:narrator, :attack(weapon)) => Console.print("{weapon} flies at the orc.")
+      (:narrator, :orc_died) => Console.print("The orc dies.")
+    }
+  })
+}
+```
+
+The arrow finishes its round, and then the death goes ahead of the spear:
+
+```text
+An arrow flies at the orc.
+The orc dies.
+A spear flies at the orc.
+```
+
+- Urgent events keep their order of emission among themselves, and so do ordinary ones. Ordinary events wait for as long as urgent ones keep coming.
+- An urgent event never interrupts a round, or listeners would disagree about the order. Once an event has had its first call, the rest of its round goes first, even after a pause or a failure. One that nobody has heard yet is passed, even if it was due next when a dispatch paused. Any before it that nobody wanted were dropped by that dispatch.
+- In every other way it's an event like the rest. It may have topics, counts as queued and waits for a dispatch, and its calls count toward a limit.
+- Who came too late goes by when each event was emitted. So a new listener or follower may hear an urgent event, and still miss those that it passed.
+
 ## The calls
 | Call | What it does |
 |-|-|
-| `emit(event, topics: [])` | Queues an event. Nobody hears it until a dispatch. |
+| `emit(event, topics: [], urgent: false)` | Queues an event, at the back unless it's urgent. Nobody hears it until a dispatch. |
 | `subscribe(listener, priority: 0, once: false, topics: none)` | Adds a listener, and returns its `Subscription`. A higher priority goes first, and equal ones go in subscription order. |
 | `unsubscribe(subscription)` | Ends a subscription at once, even midway through a round. Returns false if it had already ended. |
 | `follow(subscription, topic)` | Follows a topic. Returns false and changes nothing if the subscription already does, is general or has ended. |
@@ -128,18 +169,22 @@ A handler can make those calls on its `Context`, where `context.subscription` is
 ## Costs
 Each event goes past every general listener and the followers of its own topics, even those that came too late to hear it, so a round takes time in proportion to their number. A delivery limit counts only the calls of your handler, and not that search. Subscriptions are kept in maps, so adding, ending or calling one takes a lookup or a few, and no scan. In test/large.stet, a listener that declines costs about 1 ns and a delivery under 0.1 µs. A million one-shot listeners are subscribed and called in just over a second.
 
-An event's followers are listed and sorted once, when it reaches the front of the queue, which is during `emit` if the queue was empty. One that leaves after that is checked once more, at what would have been its turn. Following or leaving takes a few lookups, and ending a subscription takes a few for each of its topics. Nothing is kept for a topic with no followers and no queued events, though the table of topics keeps its room for later ones, as any Map does. In test/large_topics.stet, subscribing 200,000 monsters and sending each its own event takes about a quarter of a second.
+An event's followers are listed and sorted once, when it first reaches the front of the queue, which may be during `emit`. One that leaves after that is checked once more, at what would have been its turn. Following or leaving takes a few lookups, and ending a subscription takes a few for each of its topics. Nothing is kept for a topic with no followers and no queued events, though the table of topics keeps its room for later ones, as any Map does. In test/large_topics.stet, subscribing 200,000 monsters and sending each its own event takes about a quarter of a second.
+
+Urgent events have their own lane, so emitting one doesn't go through the queue. In test/large.stet, emitting and delivering a million events, half of them urgent, takes about a tenth of a second. A pause searches for the next delivery, and a later dispatch searches again. So if urgent events pass an event at many pauses, each pause goes past the listeners at the start of its round that decline it or have left.
 
 ## What's proved
 Of the order of deliveries:
-- They go in the order that the events were emitted, then by priority, and then in subscription order. So none is repeated, and any two listeners see the events they share in the same order.
+- They go by event, then by priority, and then in subscription order. So none is repeated, and any two listeners see the events they share in the same order.
+- Events go in the order that they were emitted, except that an urgent one may pass an ordinary one. So each kind keeps its own order.
+- A queued urgent event goes before every queued ordinary event that nobody has heard yet.
 - An event gives a turn to exactly the general listeners and the followers of its topics, as they are when it's emitted. A follower keeps that turn for just as long as it follows one of those topics without a break, and nothing else gives anyone a turn.
 - The next delivery is always the first remaining turn whose listener wants its event, so none is skipped.
 - Only a listener that's still subscribed is called, and a subscription or a scope that has ended never comes back.
 - A one-shot listener is called at most once.
 
 Of the calls that emit, subscribe, change topics and end things, on both an `Emitter` and a `Context`:
-- `emit` always queues its event, at the back.
+- `emit` always queues its event, after any whose round has begun. The events that it passes keep their order, and the same listeners have turns at them.
 - `subscribe` and `subscribe_in` add the listener that you gave, last among its priority, following just the topics that you gave. `subscribe_in` fails exactly when its scope isn't open, and then changes nothing.
 - Unsubscribing ends just that subscription, and ending a scope ends exactly the subscriptions that were made in it. Both return whether there was anything to end.
 - `follow` and `leave` change just that one topic of that subscription, and return whether they did. Following never loses a turn. A general or ended subscription follows nothing.
@@ -155,7 +200,7 @@ Of a dispatch:
 - The package's checks of its own state never fail during a dispatch. A delivery can only panic if your code does, or if a count of subscriptions, follows or scopes overflows.
 
 ## Where the proofs stop
-- The package is generic, and its proofs are checked for the types that this repository uses. Those about your handler are checked for the one in proved.stet. It follows any finite script, and may emit, subscribe, unsubscribe, follow and leave topics, open and end scopes, edit its listener or fail, in any order. It doesn't swap its `Context` with another emitter's.
+- The package is generic, and its proofs are checked for the types that this repository uses. Those about your handler are checked for the one in proved.stet. It follows any finite script, and may emit ordinary and urgent events, subscribe, unsubscribe, follow and leave topics, open and end scopes, edit its listener or fail, in any order. It doesn't swap its `Context` with another emitter's.
 - Nothing says that a dispatch with no limit ends, or that memory lasts.
 - Pausing is compared with a dispatch that ends, up to its first failure, and with no other calls made during the pauses. The proof is a chain of `same as` claims, which leads from each of the two to one plain loop of deliveries.
 - Nothing ties a `Subscription` or a `Scope` to its emitter.
@@ -164,6 +209,6 @@ Of a dispatch:
 - Whole runs that mix pauses, failures and calls between dispatches. Each step of those is proved, and tests/model.tests compares generated runs with a plain model.
 - That `wants` isn't asked about a listener with no turn, what `follower_count` returns, and that unequal subscriptions and scopes print differently.
 - Events and listeners that can't be copied, and copying an emitter.
-- That those with a cleanup are released exactly once, and on time. tests/cleanup.tests checks generated runs.
+- That those with a cleanup are released exactly once, and on time. tests/cleanup.tests checks generated runs of ordinary events, and an example with urgent ones.
 - That the package works from another project. test/importer.sh runs tests/ and the examples above in one, and checks that the package leaves it nothing to prove.
 - That it copes with a million listeners or events, in test/large.stet, and with 200,000 topics or followers, in test/large_topics.stet. Those print the times under Costs, but don't check them.

@@ -24,7 +24,7 @@ for file in "$package"/tests/*.tests; do
 done
 
 stet test
-for example in 1 2; do
+for example in 1 2 3; do
   readme_block stet $example > src/main.stet
   stet run > printed.txt
   readme_block text $example | diff - printed.txt
