@@ -508,6 +508,7 @@ pub fn State.emit(edit self, take event: Event, topics: [Topic], urgent: Bool) {
   // If a round were interrupted, its listeners would disagree about which event came first.
   if urgent { @queue.push_urgent(queued, keeps_first: has_begun) } else { @queue.push(queued) }
 
+  // The queue has changed just as the history did.
   spec place = old @round_for(urgent) - old @round()
   prove identical(@queue.at(place), added)
   prove every i in 0..place { identical(@queue.at(i), (old @queue).at(i)) }
@@ -689,6 +690,8 @@ inline fn first_willing<Event: Owned, Listener: Owned>(
   everyone = general.iter()
   later = if after is some(rank) { everyone.greater_than(rank) } else { everyone }
   between = if before is some(rank) { later.less_than(rank) } else { later }
+
+  // Narrowing has left nobody out. A search from nothing may not find the proof without this.
   prove every other: Rank {
     if general.is_valid()
         and is_between(other, after, before)
