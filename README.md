@@ -174,12 +174,14 @@ An event's followers are listed and sorted once, when it first reaches the front
 Urgent events have their own lane, so emitting one doesn't go through the queue. In test/large.stet, emitting and delivering a million events, half of them urgent, takes about a tenth of a second. A pause searches for the next delivery, and a later dispatch searches again. So if urgent events pass an event at many pauses, each pause goes past the listeners at the start of its round that decline it or have left.
 
 ## What's proved
+A *turn* is a listener's chance to hear an event. If it wants the event then, your handler is called, which is a *delivery*. The next section gives the limits of these proofs.
+
 Of the order of deliveries:
 - They go by event, then by priority, and then in subscription order. So none is repeated, and any two listeners see the events they share in the same order.
 - Events go in the order that they were emitted, except that an urgent one may pass an ordinary one. So each kind keeps its own order.
 - A queued urgent event goes before every queued ordinary event that nobody has heard yet.
 - An event gives a turn to exactly the general listeners and the followers of its topics, as they are when it's emitted. A follower keeps that turn for just as long as it follows one of those topics without a break, and nothing else gives anyone a turn.
-- The next delivery is always the first remaining turn whose listener wants its event, so none is skipped.
+- The next delivery is always the first remaining turn whose listener wants its event. So a turn is skipped only if it isn't wanted when a dispatch reaches it.
 - Only a listener that's still subscribed is called, and a subscription or a scope that has ended never comes back.
 - A one-shot listener is called at most once.
 
@@ -187,22 +189,23 @@ Of the calls that emit, subscribe, change topics and end things, on both an `Emi
 - `emit` always queues its event, after any whose round has begun. The events that it passes keep their order, and the same listeners have turns at them.
 - `subscribe` and `subscribe_in` add the listener that you gave, last among its priority, following just the topics that you gave. `subscribe_in` fails exactly when its scope isn't open, and then changes nothing.
 - Unsubscribing ends just that subscription, and ending a scope ends exactly the subscriptions that were made in it. Both return whether there was anything to end.
-- `follow` and `leave` change just that one topic of that subscription, and return whether they did. Following never loses a turn. A general or ended subscription follows nothing.
+- `follow` and `leave` change just that one topic of that subscription, and return whether they did. `follow` never costs a listener a turn. A general or ended subscription follows nothing.
 - None of them changes any other subscription, scope or queued event. `is_subscribed`, `is_open`, `is_following`, `listener`, `subscription_count` and `queued_count` report that same state.
 - None of them panics, unless a count of subscriptions, follows or scopes overflows.
-- The index of followers has no entry for a topic that nobody follows.
+- A topic that nobody follows is removed from the table of topics.
 
 Of a dispatch:
 - It calls your handler exactly once for each delivery, with that delivery's listener, event and subscription.
 - All that the handler does is kept, even if it then fails. That delivery counts and the dispatch fails, so the next one loses and repeats nothing.
 - It never makes more deliveries than its limit, pauses only at that limit with another one due, and finishes only when the queue is empty.
-- Pausing at any limits and then resuming makes the same calls in the same order as never pausing, and leaves the same emitter.
+- Pausing at any limits and then resuming makes the same deliveries in the same order as never pausing, and leaves the same emitter, provided that you don't change the emitter during the pauses.
 - The package's checks of its own state never fail during a dispatch. A delivery can only panic if your code does, or if a count of subscriptions, follows or scopes overflows.
 
 ## Where the proofs stop
 - The package is generic, and its proofs are checked for the types that this repository uses. Those about your handler are checked for the one in proved.stet. It follows any finite script, and may emit ordinary and urgent events, subscribe, unsubscribe, follow and leave topics, open and end scopes, edit its listener or fail, in any order. It doesn't swap its `Context` with another emitter's.
-- Nothing says that a dispatch with no limit ends, or that memory lasts.
-- Pausing is compared with a dispatch that ends, up to its first failure, and with no other calls made during the pauses. The proof is a chain of `same as` claims, which leads from each of the two to one plain loop of deliveries.
+- Nothing is proved about time or memory: not that a dispatch with no limit ends, that one with a limit is quick, or that leaving a topic frees memory.
+- Pausing is compared only with a dispatch that ends, and only up to its first failure.
+- If you emit an urgent event during a pause, the pause can change what's heard. Before a dispatch pauses, even at a limit of 0, it drops the events at the front that nobody wants. They stay lost, even if the urgent event then makes a listener want them.
 - Nothing ties a `Subscription` or a `Scope` to its emitter.
 
 ## What's only tested
