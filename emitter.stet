@@ -283,7 +283,12 @@ pub fn Emitter.dispatch_at_most<Event: Owned, Listener: Owned, Topic: Key + Copy
     any call: state.Call { @state.is_due(call, @wants) }
   }
 
+  // A pause loses no event, even one that nobody wants yet.
+  claim if succeeds and result is :paused { @state.keeps_unheard_events(old @state) }
+
   for _ in 0..limit {
+    invariant @state.round() == (old @state).round() or @state.has_round_begun()
+
     if not @deliver_next(handle) { return :finished }
   }
 

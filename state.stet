@@ -138,6 +138,7 @@ pub type State<Event: Owned, Listener: Owned, Topic: Key + Copy> {
 
   claim every call in @history.calls { @is_past(call) }
   claim if @queue.is_empty() { @last_called is none }
+  claim if @has_round_begun() { @history.calls.last()?.round == @round() }
 
   // A one-shot listener is called at most once.
   claim every later in 0..@history.calls.size {
@@ -1082,6 +1083,11 @@ pub spec fn State.keeps_scopes(self, before: State<Event, Listener, Topic>) -> B
 // Whether the same events are queued, since those always have the last rounds.
 pub spec fn State.keeps_events(self, before: State<Event, Listener, Topic>) -> Bool {
   @queue.count() == before.queue.count() and identical(@history.rounds, before.history.rounds)
+}
+
+// Whether every event that has left the queue since was that of the last call, or ahead of it.
+pub spec fn State.keeps_unheard_events(self, before: State<Event, Listener, Topic>) -> Bool {
+  @round() == before.round() or (@history.calls.last() is some(call) and @round() <= call.round + 1)
 }
 
 pub spec fn State.keeps_calls(self, before: State<Event, Listener, Topic>) -> Bool {

@@ -25,8 +25,8 @@ type Action =
   | open_scope
   | end_scope(u16)
 
-// What the handler does in one call.
-data Reaction { actions: List<Action>, is_failure: Bool }
+// What the handler does in one call. A listener that `switches` to a color wants just that one.
+data Reaction { actions: List<Action>, is_failure: Bool, switches: Color? = none }
 data Failure {}
 
 // What a call returned, and whether its subscription or scope was live, or its topic followed,
@@ -57,6 +57,7 @@ data Model {
   members: List<Member> = [],
   is_open: List<Bool> = [],
   turns: Deque<Turn> = Deque(),
+  queue: List<(Int, Bool)> = [],  // Each queued event's number, and whether it's urgent.
   events_made: Int = 0,
   log: List<Call> = [],
   answers: List<Answer> = [],
@@ -77,6 +78,7 @@ fn Model.act(edit self, action: Action) {
         })
       }
 
+      @queue.push((@events_made, is_urgent))
       @events_made += 1
 
       // The round that has begun goes first, and then the urgent events. The sort is stable.
@@ -84,6 +86,8 @@ fn Model.act(edit self, action: Action) {
       @turns = Deque.of(
         @turns.into_list().sorted_by(turn => (turn.event.number != begun, not turn.is_urgent))
       )
+
+      @queue.sort_by(queued => (queued.0 != begun, not queued.1))
     }
     :subscribe(request) => {
       scope = if request.scope is some(choice) { pick(choice, @is_open.size) } else { none }
@@ -141,6 +145,7 @@ fn Model.dispatch(edit self, limit: Int?, reactions: [Reaction]) -> Text {
   start = @log.size
   while @log.size - start != limit and @turns.pop_front() is some(turn) {
     if not @is_due(turn) { continue }
+    while @queue[0].0 != turn.event.number { @queue.remove(0) }
     edit member = @members[turn.member]
     call = Call { listener: turn.member, event: turn.event.number, earlier_calls: member.calls }
     member.calls += 1
@@ -148,11 +153,25 @@ fn Model.dispatch(edit self, limit: Int?, reactions: [Reaction]) -> Text {
     @log.push(call)
 
     reaction = reactions.get(@log.size - 1) else continue
+    if reaction.switches is some(color) { @members[turn.member].request.color = color }
     for action in reaction.actions { @act(action) }
     if reaction.is_failure { return "failed" }
   }
 
-  if @turns.any(turn => @is_due(turn)) { "paused" } else { "finished" }
+  if not @turns.any(turn => @is_due(turn)) {
+    @turns.clear()
+    @queue.clear()
+    return "finished"
+  }
+
+  // A pause drops only a begun event whose round has nothing more due.
+  begun = @log.last()?.event
+  if not @turns.any(turn => turn.event.number == begun and @is_due(turn)) {
+    @turns.retain(turn => turn.event.number != begun)
+    @queue.retain(queued => queued.0 != begun)
+  }
+
+  "paused"
 }
 
 // What a user of the real package keeps beside the emitter.
@@ -266,6 +285,7 @@ fn User.handle(
   listener.calls += 1
 
   reaction = reactions.get(@log.size - 1) else return
+  if reaction.switches is some(color) { listener.color = color }
   for action in reaction.actions { @react(edit context, action) }
   if reaction.is_failure { fail Failure {} }
 }
@@ -307,6 +327,7 @@ fn expect_agreement(steps: [Step], reactions: [Reaction]) -> Int {
       }
     }
 
+    expect bus.queued_count() == model.queue.size
     expect bus.subscription_count() == model.members.count(member => member.is_live)
     for topic in Topic.all {
       expect bus.follower_count(topic) == model.follower_count(topic)
@@ -405,6 +426,54 @@ test "it agrees with the model while a few listeners move between topics" {
   reactions =
     List.filled_by(100, _ => Reaction { actions: [random_move(edit rng)], is_failure: false })
   _ = expect_agreement(steps + [Step.dispatch], reactions)
+}
+
+// These listeners each want one color, and often switch, so many events are wanted only later.
+fn fickle_listeners(edit rng: random.Rng) -> List<Action> {
+  List.filled_by(1 + rng.below(3), _ => Action.subscribe(Request {
+    ..random_request(edit rng, has_topics: true),
+    color: Color.all[rng.below(2)],
+    once: false,
+  }))
+}
+
+fn fickle_reactions(edit rng: random.Rng, can_fail: Bool) -> List<Reaction> {
+  List.filled_by(100, _ => Reaction {
+    actions: List.filled_by(rng.below(2), _ => random_action(edit rng, has_topics: true)),
+    is_failure: can_fail and rng.below(10) == 0,
+    switches: Color.all[rng.below(2)],
+  })
+}
+
+test "it agrees with the model while listeners change what they want between pauses" {
+  var rng = random.new(each(0..200))
+  var steps = fickle_listeners(edit rng).map(action => Step.act(action))
+  for _ in 0..40 {
+    for _ in 0..rng.below(4) { steps.push(:act(random_emit(edit rng, has_topics: true))) }
+    if rng.below(3) == 0 { steps.push(:act(random_action(edit rng, has_topics: true))) }
+    steps.push(:dispatch_at_most(u8(rng.below(2))))
+  }
+
+  _ = expect_agreement(steps + [Step.dispatch], fickle_reactions(edit rng, can_fail: true))
+}
+
+test "an urgent event during a pause gives the same calls as one from the last handler" {
+  var rng = random.new(each(0..200))
+  limit = each(0..4)
+  var bus = Bus.new(wants), user = User {}
+  for action in fickle_listeners(edit rng) { user.act(edit bus, action) }
+  for _ in 0..12 { user.act(edit bus, random_emit(edit rng, has_topics: true)) }
+  var reactions = fickle_reactions(edit rng, can_fail: false)
+  urgent = Action.emit(Color.all[rng.below(2)], Topic.all.list(), true)
+
+  var paused_bus = copy bus, paused_user = copy user
+  if paused_user.dispatch(edit paused_bus, limit, reactions) != "paused" { return }
+  paused_user.act(edit paused_bus, urgent)
+  _ = paused_user.dispatch(edit paused_bus, none, reactions)
+
+  if limit == 0 { user.act(edit bus, urgent) } else { reactions[limit - 1].actions.push(urgent) }
+  _ = user.dispatch(edit bus, none, reactions)
+  expect paused_user == user
 }
 
 test "pausing anywhere gives the same sequence as never pausing" (
