@@ -1,7 +1,7 @@
 # Notes
 
 ## Open questions about the spec
-- Should an urgent event interrupt a round that has begun? The ticket calls it "the next thing that listeners hear", but then those who had heard the interrupted event and those who hadn't would see the two in opposite orders, against SPEC.md and rule 1. So that round finishes first, even if a limit or a failure has stopped it midway.
+None.
 
 ## Rules that must always hold
 1. Any two listeners see the events they share in the same order, whichever topics brought them, with each round finished before the next begins. That's the order of emission, except as rule 11 says.
@@ -16,10 +16,12 @@
 10. A topic with no followers and no queued events takes no memory.
 11. An urgent event is heard before the ordinary events that are waiting. An event is waiting until its round begins, with its first call of a listener.
 12. Urgent events keep their order of emission among themselves, and so do ordinary ones.
+13. A pause loses no event. An urgent event that's emitted during it gives the same calls as if the handler of the last call had emitted it, or, with no call, as if that dispatch hadn't run.
 
 ## Other rules
 The owner has settled these:
 - A new listener misses the events that are already queued, and a new follower misses those that are already queued on that topic.
 - Subscribing in a scope that has ended fails.
 - Using another emitter's subscription or scope, or swapping two handlers' Contexts, is the caller's mistake. It stays a limit that README.md documents.
+- An urgent event never interrupts a round that has begun, even one that a pause or a failure stopped.
 - A round may go past listeners that came too late for it, if they're general or follow one of its topics.

@@ -130,7 +130,7 @@ A spear flies at the orc.
 ```
 
 - Urgent events keep their order of emission among themselves, and so do ordinary ones. Ordinary events wait for as long as urgent ones keep coming.
-- An urgent event never interrupts a round, or listeners would disagree about the order. Once an event has had its first call, the rest of its round goes first, even after a pause or a failure. One that nobody has heard yet is passed, even if it was due next when a dispatch paused. Any before it that nobody wanted were dropped by that dispatch.
+- An urgent event never interrupts a round, or listeners would disagree about the order. Once an event has had its first call, the rest of its round goes first, even after a pause or a failure. One that nobody has heard yet is passed, even if it was due next when a dispatch paused.
 - In every other way it's an event like the rest. It may have topics, counts as queued and waits for a dispatch, and its calls count toward a limit.
 - Who came too late goes by when each event was emitted. So a new listener or follower may hear an urgent event, and still miss those that it passed.
 
@@ -160,6 +160,7 @@ A handler can make those calls on its `Context`, where `context.subscription` is
 - A listener hears only the events that are emitted after it subscribes.
 - A handler can edit its listener, which keeps the change. `wants` is asked when a listener's turn comes, so it sees that change.
 - A one-shot subscription ends just before its listener is called. An event that it doesn't want doesn't use it up.
+- A dispatch that pauses keeps every event behind its last call, wanted yet or not, and they count as queued. It drops those ahead of that call, and a begun event whose round has nothing more due. So an urgent event that you emit during a pause gives the same calls as if the last handler had emitted it. With no delivery due, a dispatch finishes instead, and empties the queue.
 - If a handler fails, so does the dispatch. That delivery counts and what it did stays done, and the next dispatch starts with the one after it.
 - An event or a listener may have a cleanup, as an open file does. An event is dropped when a dispatch moves past its round, and a listener when its subscription has ended and it isn't being called.
 - An emitter is a plain value, so you can copy it as a snapshot if its events and listeners can be copied.
@@ -205,7 +206,6 @@ Of a dispatch:
 - The package is generic, and its proofs are checked for the types that this repository uses. Those about your handler are checked for the one in proved.stet. It follows any finite script, and may emit ordinary and urgent events, subscribe, unsubscribe, follow and leave topics, open and end scopes, edit its listener or fail, in any order. It doesn't swap its `Context` with another emitter's.
 - Nothing is proved about time or memory: not that a dispatch with no limit ends, that one with a limit is quick, or that leaving a topic frees memory.
 - Pausing is compared only with a dispatch that ends, and only up to its first failure.
-- If you emit an urgent event during a pause, the pause can change what's heard. Before a dispatch pauses, even at a limit of 0, it drops the events at the front that nobody wants. They stay lost, even if the urgent event then makes a listener want them.
 - Nothing ties a `Subscription` or a `Scope` to its emitter.
 
 ## What's only tested

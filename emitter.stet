@@ -35,7 +35,15 @@ pub type Emitter<Event: Owned, Listener: Owned, Topic: Key + Copy = ()> {
     @state.revives_nothing(old @state) and @state.keeps_calls(old @state)
   }
 
-  claim every pub method except [emit, dispatch, dispatch_at_most, deliver_next, deliver, advance] {
+  claim every pub method except [
+    emit,
+    dispatch,
+    dispatch_at_most,
+    deliver_next,
+    deliver,
+    advance,
+    pause,
+  ] {
     @state.keeps_events(old @state) and @state.keeps_topic_turns(old @state)
   }
 
@@ -47,6 +55,7 @@ pub type Emitter<Event: Owned, Listener: Owned, Topic: Key + Copy = ()> {
     deliver_next,
     deliver,
     advance,
+    pause,
   ] { @state.keeps_turns(old @state) }
 
   claim every pub method except [
@@ -270,7 +279,8 @@ pub fn Emitter.dispatch<Event: Owned, Listener: Owned, Topic: Key + Copy, E>(
 }
 
 // Works as `dispatch` does, but calls `handle` at most `limit` times. It may pause midway through a
-// round, and the next dispatch carries on exactly where it stopped.
+// round, and the next dispatch carries on exactly where it stopped. A pause keeps every event
+// behind the last call, even one that nobody wants yet.
 pub fn Emitter.dispatch_at_most<Event: Owned, Listener: Owned, Topic: Key + Copy, E>(
   edit self,
   limit: Size,
@@ -292,7 +302,7 @@ pub fn Emitter.dispatch_at_most<Event: Owned, Listener: Owned, Topic: Key + Copy
     if not @deliver_next(handle) { return :finished }
   }
 
-  if @advance() is none { :finished } else { :paused }
+  if @pause() { :paused } else { :finished }
 }
 
 // Makes the delivery that's due next, or returns false if there's none. Most of its claims are on
@@ -309,6 +319,8 @@ internal fn Emitter.deliver_next<Event: Owned, Listener: Owned, Topic: Key + Cop
 }
 
 internal fn Emitter.advance(edit self) -> Subscription? { @state.advance(@wants) }
+
+internal fn Emitter.pause(edit self) -> Bool { @state.pause(@wants) }
 
 internal fn Emitter.deliver<Event: Owned, Listener: Owned, Topic: Key + Copy, E>(
   edit self,

@@ -214,7 +214,7 @@ fn some_steps(edit bus: Bus, limit: Size, edit handler: Handler) -> Outcome {
     if not step(edit bus, edit handler) { return :finished }
   }
 
-  if bus.advance() is none { :finished } else { :paused }
+  if bus.pause() { :paused } else { :finished }
 }
 
 // Pausing at any limits and then resuming ends just as never pausing does: with the same calls of
@@ -239,7 +239,7 @@ fn paused_steps(edit bus: Bus, edit handler: Handler, limits: [Size]) {
       if not step(edit bus, edit handler) { return }
     }
 
-    if bus.advance() is none { return }
+    if not bus.pause() { return }
   }
 
   while step(edit bus, edit handler) {}
@@ -266,7 +266,7 @@ fn paused_plain_steps(edit bus: Bus, edit handler: Handler, limits: [Size]) {
       spec done += 1
     }
 
-    if bus.advance() is none { return }
+    if not bus.pause() { return }
   }
 
   loop {

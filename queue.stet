@@ -35,9 +35,10 @@ pub fn Queue.push_urgent(edit self, take item: Item, keeps_first: Bool) {
   @ahead.push_back(item)
 }
 
-// Claims see the two lanes as one sequence.
-pub spec fn Queue.get(self, position: Int) -> Item? {
-  if position < @ahead.size { @ahead.get(position) } else { @behind.get(position - @ahead.size) }
+// Positions count through the two lanes as one sequence.
+pub fn Queue.get(self, position: Int) -> edit Item? {
+  if position < @ahead.size { return @ahead.get(position) }
+  @behind.get(position - @ahead.size)
 }
 
 pub spec fn Queue.at(self, position: Int) -> Item {

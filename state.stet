@@ -3,6 +3,8 @@
 // What a method promises is written once, in an `is_after_` function below it, since the public
 // calls in emitter.stet claim the same.
 
+part pause
+
 import sorted { SortedMap }
 import ./followers { Followers }
 import ./queue { Queue }
@@ -164,14 +166,18 @@ pub type State<Event: Owned, Listener: Owned, Topic: Key + Copy> {
   // Only an emission adds turns, and only a delivery, the end of a round, the end of a subscription
   // or leaving a topic takes any away.
   claim every i in 0..@queue.count() { @queue.at(i).audience <= @next_number }
-  claim every pub method except [emit, advance, begin_delivery, leave] { @keeps_turns(old self) }
-  claim every pub method except [emit, advance, begin_delivery] { @keeps_topic_turns(old self) }
+  claim every pub method except [emit, advance, pause, begin_delivery, leave] {
+    @keeps_turns(old self)
+  }
+  claim every pub method except [emit, advance, pause, begin_delivery] {
+    @keeps_topic_turns(old self)
+  }
 
   // No call rewrites the history, changes the queue, opens or ends a scope, or changes who follows
   // what, unless that's its job.
   claim every pub method except [begin_delivery] { @keeps_calls(old self) }
   claim every pub method except [emit] { identical(@history.rounds, old @history.rounds) }
-  claim every pub method except [emit, advance] { @keeps_events(old self) }
+  claim every pub method except [emit, advance, pause] { @keeps_events(old self) }
   claim every pub method except [open_scope, end_scope] { @keeps_scopes(old self) }
   claim every pub method except [subscribe, subscribe_in, follow, leave] { @keeps_topics(old self) }
 
@@ -588,78 +594,73 @@ pub fn State.advance(edit self, wants: fn(Listener, Event) -> Bool) -> Subscript
   claim terminates
   claim never panics
 
+  if @continue_round(wants) is some(rank) { return Subscription { rank } }
   while not @queue.is_empty() {
     decreases @queue.count()
 
     if @next_in_round(wants) is some(rank) { return Subscription { rank } }
-    spec before = self
-    _ = @queue.pop()
-    @last_called = none
-    listed = if @queue.has_urgent() { none } else { @set_aside.take() }
-    @invited = listed
-      else if @queue.first() is some(next) { next.invitations(@followers) } else { [] }
-    prove every i in 0..@queue.count() { before.holds_event(i + 1) and @holds_event(i) }
+    @drop_first()
   }
 
   none
 }
 
-// Goes through the general listeners and the followers together, so nobody is asked ahead of its
-// turn.
+// Returns who is due next in a round that has begun. If nobody is, it drops that round's event.
+inline fn State.continue_round(edit self, wants: fn(Listener, Event) -> Bool) -> Rank? {
+  if @last_called is none { return none }
+  next = @next_in_round(wants)
+  if next is none { @drop_first() }
+  next
+}
+
+fn State.drop_first(edit self) {
+  spec before = self
+  _ = @queue.pop()
+  @last_called = none
+  listed = if @queue.has_urgent() { none } else { @set_aside.take() }
+  @invited = listed
+    else if @queue.first() is some(next) { next.invitations(@followers) } else { [] }
+  prove every i in 0..@queue.count() { before.holds_event(i + 1) and @holds_event(i) }
+}
+
 fn State.next_in_round(self, wants: fn(Listener, Event) -> Bool) -> Rank? {
   claim if result is some(rank) { @is_due_now(rank, wants) }
   claim every subscription: Subscription {
     if @is_due_now(subscription.rank, wants) { result is some(rank) and rank <= subscription.rank }
   }
 
-  prove every rank: Rank {
-    if @is_due_now(rank, wants) { @subscribers.general.has(rank) or @invited.has(rank) }
-  }
+  queued = try @queue.first()
+  queued.next_due(@subscribers, @followers, wants, @invited, after: @last_called)
+}
 
-  var passed = @last_called
-  start = if passed is some(last) { @invited.partition_point(rank => rank <= last) } else { 0 }
-  for at in start..@invited.size {
-    invariant passed == if at == start { @last_called } else { some(@invited[at - 1]) }
-    invariant if @last_called is some(last) { passed is some(latest) and last <= latest }
-    invariant every other: Rank {
-      if @is_due_now(other, wants) { is_between(other, passed, none) }
+// Returns the first listener after a rank that has a turn at this event, and wants it. It goes
+// through the general listeners and the followers together, so nobody is asked ahead of its turn.
+inline fn Queued.next_due<Event: Owned, Topic: Key + Copy, Listener: Owned>(
+  self,
+  subscribers: Roster<Subscriber<Listener>>,
+  followers: Followers<Topic>,
+  wants: fn(Listener, Event) -> Bool,
+  invited: [Rank],
+  after: Rank?,
+) -> Rank? {
+  event = try @event  // An Emitter is proved to hold it, as it does every listener.
+  var passed = after
+  start = if after is some(last) { invited.partition_point(rank => rank <= last) } else { 0 }
+  for at in start..invited.size {
+    rank = invited[at]
+    general = first_willing(subscribers.general, wants, event, @audience, passed, rank)
+    if general is not none { return general }
+    if @topics is some(topics)
+        and followers.follows_any(rank, topics, @audience)
+        and subscribers.topical.get(rank)?.listener is some(listener)
+        and wants(listener, event) {
+      return rank
     }
 
-    rank = @invited[at]
-    prove is_between(rank, @last_called, none)
-    prove every other in @invited { not is_between(other, passed, rank) }
-    if @next_general(wants, passed, rank) is some(found) { return found }
-    if @is_follower_due(rank, wants) { return rank }
     passed = rank
   }
 
-  prove every other in @invited { not is_between(other, passed, none) }
-  @next_general(wants, passed, none)
-}
-
-// Returns the first general listener between two ranks that has a turn and wants the event.
-inline fn State.next_general(
-  self,
-  wants: fn(Listener, Event) -> Bool,
-  after: Rank?,
-  before: Rank?,
-) -> Rank? {
-  claim if result is some(rank) { is_between(rank, after, before) }
-  claim if result is some(rank) and is_between(rank, @last_called, none) {
-    @is_due_now(rank, wants)
-  }
-
-  claim every other: Rank {
-    if @subscribers.general.has(other)
-        and @is_due_now(other, wants)
-        and is_between(other, after, before) {
-      result is some(rank) and rank <= other
-    }
-  }
-
-  queued = try @queue.first()
-  event = try queued.event  // An Emitter is proved to hold it, as it does every listener.
-  first_willing(@subscribers.general, wants, event, queued.audience, after, before)
+  first_willing(subscribers.general, wants, event, @audience, passed, none)
 }
 
 // This is given only what it searches, since State's claims would swamp the proof of its loop.
@@ -710,20 +711,6 @@ inline fn first_willing<Event: Owned, Listener: Owned>(
   }
 
   none
-}
-
-// Returns whether a follower that was invited still has its turn, and wants the event.
-fn State.is_follower_due(self, rank: Rank, wants: fn(Listener, Event) -> Bool) -> Bool {
-  claim if @invited.has(rank) and is_between(rank, @last_called, none) {
-    result == @is_due_now(rank, wants)
-  }
-
-  @queue.first() is some(queued)
-    and queued.event is some(event)
-    and queued.topics is some(topics)
-    and @followers.follows_any(rank, topics, queued.audience)
-    and @subscribers.topical.get(rank)?.listener is some(listener)
-    and wants(listener, event)
 }
 
 // Starts the delivery that `advance` has just found. proved.stet shows that its checks can't fail.
