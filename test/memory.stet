@@ -1,0 +1,67 @@
+// Checks that topics, subscriptions and scopes give memory back as they shrink.
+
+import emitter { Emitter }
+import unix { Process }
+
+const limit_mb = 50
+const places = 2000
+const crowd = 10_000
+
+type Bus = Emitter<Int, Int, Int>
+
+fn wants_all(_listener: Int, _event: Int) -> Bool { true }
+
+// The owner's case 4.
+fn a_crowd_walks_through_rooms() -> Bool {
+  var bus = Bus.new(wants_all)
+  for room in 0..places { bus.subscribe(room, topics: [room]) }
+  walkers = List.filled_by(crowd, n => bus.subscribe(n, topics: [0]))
+  for room in 1..places {
+    for walker in walkers {
+      bus.leave(walker, room - 1)
+      bus.follow(walker, room)
+    }
+  }
+
+  List.filled_by(places, room => bus.follower_count(room))
+    == List.filled(places - 1, 1) + [crowd + 1]
+}
+
+// The first half of case 5.
+fn subscriptions_leave_many_topics() -> Bool {
+  var bus = Bus.new(wants_all)
+  for n in 0..places {
+    subscription = bus.subscribe(n, topics: [])
+    for topic in 0..crowd { bus.follow(subscription, topic) }
+    for topic in 0..crowd { bus.leave(subscription, topic) }
+  }
+
+  bus.subscription_count() == places and bus.follower_count(0) == 0
+}
+
+// The second half.
+fn open_scopes_lose_their_members() -> Bool {
+  var bus = Bus.new(wants_all)
+  for _ in 0..places {
+    scope = bus.open_scope()
+    members = List.filled_by(crowd, n => bus.subscribe_in(scope, n))
+    for member in members { bus.unsubscribe(member) }
+  }
+
+  bus.subscription_count() == 0
+}
+
+// The peak is the whole program's, so the first run to go over the limit is the one to blame.
+fn run<E>(name: Str, passes: fn() -> Bool fails E) fails E {
+  start = Clock.monotonic()
+  if not passes() { panic("a large run gave the wrong result") }
+  :ok(_, _, peak) = Process.resource_usage() else panic("the peak memory can't be read")
+  Console.print("{name}: {(Clock.monotonic() - start).ms()} ms, {peak / 1_000_000} MB so far")
+  if peak >= limit_mb * 1_000_000 { panic("that run kept too much memory") }
+}
+
+fn main() {
+  run("10,000 followers walking through 2,000 rooms", () => a_crowd_walks_through_rooms())
+  run("2,000 subscriptions leaving 10,000 topics each", () => subscriptions_leave_many_topics())
+  run("2,000 open scopes losing 10,000 members each", () => open_scopes_lose_their_members())
+}
