@@ -1,18 +1,20 @@
 // Who follows which topics, and since when. Times are the numbers that a State gives out.
 
+import ./compact { CompactMap }
 import ./roster { Rank }
 
 pub type Followers<Topic: Key + Copy> {
-  by_topic: Map<Topic, Map<Rank, Int>>,  // When each of a topic's followers began to follow it.
-  by_rank: Map<Rank, Set<Topic>>,
+  // When each of a topic's followers began to follow it.
+  by_topic: Map<Topic, CompactMap<Rank, Int>>,
+  by_rank: Map<Rank, CompactMap<Topic, ()>>,
 }
   // The two maps agree, and a topic with no followers has no entry.
   claim every rank: Rank, topic: Topic {
     (time_in(@by_topic, rank, topic) is not none)
-      == (@by_rank.get(rank) is some(topics) and topics.has(topic))
+      == (@by_rank.get(rank) is some(topics) and topics.entries.has(topic))
   }
 
-  claim every _, members in @by_topic { not members.is_empty() }
+  claim every _, members in @by_topic { not members.entries.is_empty() }
 
 pub fn Followers.new() -> Followers<Topic> {
   claim every rank: Rank, topic: Topic { result.since(rank, topic) is none }
@@ -24,15 +26,15 @@ pub fn Followers.new() -> Followers<Topic> {
 pub fn Followers.since(self, rank: Rank, topic: Topic) -> Int? { time_in(@by_topic, rank, topic) }
 
 fn time_in<Topic: Key + Copy>(
-  by_topic: Map<Topic, Map<Rank, Int>>,
+  by_topic: Map<Topic, CompactMap<Rank, Int>>,
   rank: Rank,
   topic: Topic,
 ) -> Int? {
   members = try by_topic.get(topic)
-  try members.get(rank)
+  try members.entries.get(rank)
 }
 
-pub fn Followers.count(self, topic: Topic) -> Size { @by_topic.get(topic)?.size else 0 }
+pub fn Followers.count(self, topic: Topic) -> Size { @by_topic.get(topic)?.entries.size else 0 }
 
 // Returns false if it follows the topic already, and then keeps the earlier time.
 pub fn Followers.add(edit self, rank: Rank, topic: Topic, now: Int) -> Bool {
@@ -44,8 +46,8 @@ pub fn Followers.add(edit self, rank: Rank, topic: Topic, now: Int) -> Bool {
   claim if not result { identical(self, old self) }
   claim never panics
 
-  if not @by_rank.get_or_insert(rank, Set()).add(topic) { return false }
-  @by_topic.get_or_insert(topic, Map())[rank] = now
+  if not @by_rank.get_or_insert(rank, CompactMap.new()).add(topic, ()) { return false }
+  @by_topic.get_or_insert(topic, CompactMap.new()).add(rank, now)
   true
 }
 
@@ -86,7 +88,7 @@ pub fn Followers.remove(edit self, rank: Rank, topic: Topic) -> Bool {
   claim never panics
 
   edit topics = @by_rank.get(rank) else return false
-  if not topics.swap_remove(topic) { return false }
+  if not topics.remove(topic) { return false }
   remove_member(edit @by_topic, rank, topic)
   true
 }
@@ -101,8 +103,8 @@ pub inline fn Followers.forget(edit self, rank: Rank) {
 
   if @by_rank.is_empty() { return }  // This spares a program with no topics from hashing.
   topics = @by_rank.swap_remove(rank) else return
-  for topic in topics {
-    invariant every _, members in @by_topic { not members.is_empty() }
+  for topic, _ in topics.entries {
+    invariant every _, members in @by_topic { not members.entries.is_empty() }
     invariant every other: Rank, followed: Topic {
       time_in(@by_topic, other, followed)
         == if other == rank and not _rest.has(followed) {
@@ -117,13 +119,13 @@ pub inline fn Followers.forget(edit self, rank: Rank) {
 }
 
 fn remove_member<Topic: Key + Copy>(
-  edit by_topic: Map<Topic, Map<Rank, Int>>,
+  edit by_topic: Map<Topic, CompactMap<Rank, Int>>,
   rank: Rank,
   topic: Topic,
 ) {
   edit members = by_topic.get(topic) else panic("a topic outlasts its followers")
-  members.swap_remove(rank)
-  if members.is_empty() { by_topic.swap_remove(topic) }
+  members.remove(rank)
+  if members.entries.is_empty() { by_topic.swap_remove(topic) }
 }
 
 // Returns, in order and once each, those who have followed any of the topics since before a time.
@@ -144,7 +146,7 @@ pub fn Followers.of_any(self, topics: Set<Topic>, time: Int) -> List<Rank> {
 
     members = @by_topic.get(topic) else continue
     spec before = ranks
-    for rank, since in members {
+    for rank, since in members.entries {
       invariant every found in ranks { before.has(found) or @has_followed(found, topic, time) }
       invariant every found in before { ranks.has(found) }
       invariant every other: Rank {
@@ -169,8 +171,8 @@ pub fn Followers.follows_any(self, rank: Rank, topics: Set<Topic>, time: Int) ->
   followed = @by_rank.get(rank) else return false
 
   // Either set may be huge, as when a blast hits every monster, so this goes through the smaller.
-  if followed.size < topics.size {
-    followed.any(topic => topics.has(topic) and @has_followed(rank, topic, time))
+  if followed.entries.size < topics.size {
+    followed.entries.any((topic, _) => topics.has(topic) and @has_followed(rank, topic, time))
   } else {
     topics.any(topic => @has_followed(rank, topic, time))
   }

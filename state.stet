@@ -6,6 +6,7 @@
 part pause
 
 import sorted { SortedMap }
+import ./compact { CompactMap }
 import ./followers { Followers }
 import ./queue { Queue }
 import ./roster { Rank, Roster }
@@ -53,7 +54,7 @@ pub type State<Event: Owned, Listener: Owned, Topic: Key + Copy> {
   subscribers: Roster<Subscriber<Listener>>,
   followers: Followers<Topic>,
   next_number: Int,  // Subscribing or following takes a number, which serves as its time.
-  scopes: Map<Scope, Set<Subscription>>,  // The members of each scope that hasn't ended.
+  scopes: Map<Scope, CompactMap<Subscription, ()>>,  // The members of each scope that hasn't ended.
   scopes_made: Int,
   queue: Queue<Queued<Event, Topic>>,  // An event stays at the front throughout its round.
   invited: List<Rank>,  // The followers who had a turn when that event reached the front, in order.
@@ -71,12 +72,12 @@ pub type State<Event: Owned, Listener: Owned, Topic: Key + Copy> {
   // A scope lists exactly the subscriptions that were made in it and haven't ended.
   claim every rank: Rank {
     if @subscribers.get(rank) is some(found) and found.scope is some(scope) {
-      @scopes.get(scope) is some(members) and members.has(Subscription { rank })
+      @scopes.get(scope) is some(members) and members.entries.has(Subscription { rank })
     }
   }
 
   claim every scope, members in @scopes {
-    every member in members {
+    every member, _ in members.entries {
       @subscribers.get(member.rank) is some(found) and found.scope == scope
     }
   }
@@ -279,7 +280,7 @@ pub fn State.subscribe(
   @next_number = @next_number.checked_add(1) else out_of_numbers()
   @subscribers.add(rank, Subscriber { listener, once, scope }, is_topical: topics is not none)
   if topics is some(list) { @followers.add_all(rank, list, now: rank.1) }
-  if scope is some(chosen) { @scopes[chosen].add(Subscription { rank }) }
+  if scope is some(chosen) { @scopes[chosen].add(Subscription { rank }, ()) }
   if once {
     @history =
       proof_only(History { ..@history, one_shots: @history.one_shots + [Subscription { rank }] })
@@ -346,7 +347,7 @@ pub fn State.unsubscribe(edit self, subscription: Subscription) -> Bool {
   @followers.forget(subscription.rank)
   if subscriber.scope is some(scope) {
     edit members = @scopes.get(scope) else panic("a scope outlasts its members")
-    members.swap_remove(subscription)
+    members.remove(subscription)
   }
 
   true
@@ -423,7 +424,7 @@ pub fn State.open_scope(edit self) -> Scope {
 
   scope = Scope { number: @scopes_made }
   @scopes_made = @scopes_made.checked_add(1) else out_of_numbers()
-  @scopes[scope] = Set()
+  @scopes[scope] = CompactMap.new()
   scope
 }
 
@@ -444,10 +445,10 @@ pub fn State.end_scope(edit self, scope: Scope) -> Bool {
   claim never panics
 
   members = @scopes.swap_remove(scope) else return false
-  for member in members {
+  for member, _ in members.entries {
     invariant @subscribers.is_valid()
     invariant every other: Subscription {
-      if members.has(other) and not _rest.has(other) {
+      if members.entries.has(other) and not _rest.has(other) {
         not @subscribers.has(other.rank)
       } else {
         identical(@subscribers.get(other.rank), (old @subscribers).get(other.rank))
@@ -455,7 +456,7 @@ pub fn State.end_scope(edit self, scope: Scope) -> Bool {
     }
 
     invariant every other: Subscription, topic: Topic {
-      if members.has(other) and not _rest.has(other) {
+      if members.entries.has(other) and not _rest.has(other) {
         @followers.since(other.rank, topic) is none
       } else {
         @followers.since(other.rank, topic) == (old @followers).since(other.rank, topic)

@@ -8,5 +8,5 @@ test "a long-lived scope doesn't keep the subscriptions that have ended" {
   state.emit(0, [], urgent: false)
   expect state.advance(wants_all) == one_shot
   state.end_delivery(state.begin_delivery(one_shot))
-  expect state.scopes[scope].is_empty()
+  expect state.scopes[scope].entries.is_empty()
 }
