@@ -13,7 +13,7 @@ None.
 7. A one-shot listener is called at most once.
 8. A dispatch never makes more deliveries than its limit, and resuming gives the same sequence as never pausing, with topics too.
 9. A round doesn't go past listeners that follow only other topics, except once for one that left after the event first reached the front of the queue. Following, leaving and unsubscribing don't go through other listeners or the queue, and emitting doesn't go through the queue.
-10. A topic with no followers and no queued events takes no memory.
+10. A topic with no followers and no queued events takes no memory. The memory that's kept for a topic, a subscription or a scope is in proportion to what it has now. Only tables that the whole emitter shares may keep their room.
 11. An urgent event is heard before the ordinary events that are waiting. An event is waiting until its round begins, with its first call of a listener.
 12. Urgent events keep their order of emission among themselves, and so do ordinary ones.
 13. A pause loses no event. An urgent event that's emitted during it gives the same calls as if the handler of the last call had emitted it, or, with no call, as if that dispatch hadn't run.

@@ -170,7 +170,9 @@ A handler can make those calls on its `Context`, where `context.subscription` is
 ## Costs
 Each event goes past every general listener and the followers of its own topics, even those that came too late to hear it, so a round takes time in proportion to their number. A delivery limit counts only the calls of your handler, and not that search. Subscriptions are kept in maps, so adding, ending or calling one takes a lookup or a few, and no scan. In test/large.stet, a listener that declines costs about 1 ns and a delivery under 0.1 µs. A million one-shot listeners are subscribed and called in just over a second.
 
-An event's followers are listed and sorted once, when it first reaches the front of the queue, which may be during `emit`. One that leaves after that is checked once more, at what would have been its turn. Following or leaving takes a few lookups, and ending a subscription takes a few for each of its topics. Nothing is kept for a topic with no followers and no queued events, though the table of topics keeps its room for later ones, as any Map does. In test/large_topics.stet, subscribing 200,000 monsters and sending each its own event takes about a quarter of a second.
+An event's followers are listed and sorted once, when it first reaches the front of the queue, which may be during `emit`. One that leaves after that is checked once more, at what would have been its turn. Following or leaving takes a few lookups, and ending a subscription takes a few for each of its topics. In test/large_topics.stet, subscribing 200,000 monsters and sending each its own event takes about a quarter of a second.
+
+The memory for a topic, a subscription or a scope goes by what it has now. Each gives back its spare room when it falls below a quarter of its peak, which adds little to the average cost of leaving. Nothing is kept for a topic with no followers and no queued events. The tables that the whole emitter shares, such as the queue and the table of topics, keep their room for later.
 
 Urgent events have their own lane, so emitting one doesn't go through the queue. In test/large.stet, emitting and delivering a million events, half of them urgent, takes about a tenth of a second. A pause searches for the next delivery, and a later dispatch searches again. So if urgent events pass an event at many pauses, each pause goes past the listeners at the start of its round that decline it or have left.
 

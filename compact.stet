@@ -24,5 +24,13 @@ pub fn CompactMap.add(edit self, key: K, value: V) -> ignorable Bool {
 
 // Returns false if it didn't have the key.
 pub fn CompactMap.remove(edit self, key: K) -> ignorable Bool {
-  @entries.swap_remove(key) is not none
+  if @entries.swap_remove(key) is none { return false }
+
+  // Three quarters of the entries have gone by then, and their removals pay for moving the rest.
+  if @room > max(4 * @entries.size, least_room) {
+    @entries.shrink_to_fit()
+    @room = @entries.size
+  }
+
+  true
 }
