@@ -2,7 +2,7 @@
 
 import emitter { Emitter }
 import random
-import unix { Process }
+import ./usage
 
 const limit_mb = 50
 const places = 2000
@@ -112,7 +112,7 @@ fn sizes_go_up_and_down() -> Bool {
 fn run<E>(name: Str, passes: fn() -> Bool fails E) fails E {
   start = Clock.monotonic()
   if not passes() { panic("a large run gave the wrong result") }
-  :ok(_, _, peak) = Process.resource_usage() else panic("the peak memory can't be read")
+  peak = usage.so_far().peak_bytes
   Console.print("{name}: {(Clock.monotonic() - start).ms()} ms, {peak / 1_000_000} MB so far")
   if peak >= limit_mb * 1_000_000 { panic("that run kept too much memory") }
 }
