@@ -17,6 +17,7 @@ None.
 11. An urgent event is heard before the ordinary events that are waiting. An event is waiting until its round begins, with its first call of a listener.
 12. Urgent events keep their order of emission among themselves, and so do ordinary ones.
 13. A pause loses no event. An urgent event that's emitted during it gives the same calls as if the handler of the last call had emitted it, or, with no call, as if that dispatch hadn't run.
+14. A turn takes no time for the topics that its follower and its event don't share, so the order of a list of topics doesn't matter to speed.
 
 ## Other rules
 The owner has settled these:
@@ -24,4 +25,5 @@ The owner has settled these:
 - Subscribing in a scope that has ended fails.
 - Using another emitter's subscription or scope, or swapping two handlers' Contexts, is the caller's mistake. It stays a limit that README.md documents.
 - An urgent event never interrupts a round that has begun, even one that a pause or a failure stopped.
+- A round may take time for each of its topics that each follower shares.
 - A round may go past listeners that came too late for it, if they're general or follow one of its topics.

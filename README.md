@@ -170,7 +170,7 @@ A handler can make those calls on its `Context`, where `context.subscription` is
 ## Costs
 Each event goes past every general listener and the followers of its own topics, even those that came too late to hear it, so a round takes time in proportion to their number. A delivery limit counts only the calls of your handler, and not that search. Subscriptions are kept in maps, so adding, ending or calling one takes a lookup or a few, and no scan. In test/large.stet, a listener that declines costs about 1 ns and a delivery under 0.1 µs. A million one-shot listeners are subscribed and called in just over a second.
 
-An event's followers are listed and sorted once, when it first reaches the front of the queue, which may be during `emit`. One that leaves after that is checked once more, at what would have been its turn. Following or leaving takes a few lookups, and ending a subscription takes a few for each of its topics. In test/large_topics.stet, subscribing 200,000 monsters and sending each its own event takes about a quarter of a second.
+An event's followers are listed and sorted when it first reaches the front of the queue, which may be during `emit`. That takes a lookup for each of its topics, and a follower is listed once for each topic that they share. So a round takes time and memory for each of its topics that each follower shares, but a turn takes none for those that they don't, and order in a list doesn't matter. A follower that leaves after it's listed is still checked, at what would have been its turn. Following or leaving takes a few lookups, and ending a subscription takes a few for each of its topics. In test/large_topics.stet, subscribing 200,000 monsters and sending each its own event takes about a quarter of a second.
 
 The memory for a topic, a subscription or a scope goes by what it has now. Each gives back its spare room when it falls below a quarter of its peak, which adds little to the average cost of leaving. Nothing is kept for a topic with no followers and no queued events. The tables that the whole emitter shares, such as the queue and the table of topics, keep their room for later.
 

@@ -3,6 +3,10 @@
 import ./compact { CompactMap }
 import ./roster { Rank }
 
+// A follower, and the position in an event's list of a topic that they share. With these, a turn
+// needn't look at the other topics of either.
+pub type Invitation = (Rank, Int)
+
 pub type Followers<Topic: Key + Copy> {
   // When each of a topic's followers began to follow it.
   by_topic: Map<Topic, CompactMap<Rank, Int>>,
@@ -128,54 +132,43 @@ fn remove_member<Topic: Key + Copy>(
   if members.entries.is_empty() { by_topic.swap_remove(topic) }
 }
 
-// Returns, in order and once each, those who have followed any of the topics since before a time.
-pub fn Followers.of_any(self, topics: Set<Topic>, time: Int) -> List<Rank> {
+// Returns, in order, an invitation for each follower of each topic that has followed it since
+// before a time.
+pub fn Followers.invitations(self, topics: [Topic], time: Int) -> List<Invitation> {
   claim result.is_sorted()
-  claim every rank: Rank { result.has(rank) == @has_followed_any(rank, topics, time) }
+  claim every invitation: Invitation { result.has(invitation) == @honors(invitation, topics, time) }
   claim never panics
   claim terminates
 
-  var ranks = List<Rank>()
-  for topic in topics {
-    invariant every rank in ranks { @has_followed_any(rank, topics, time) }
-    invariant every rank: Rank, done: Topic {
-      if topics.has(done) and not _rest.has(done) and @has_followed(rank, done, time) {
-        ranks.has(rank)
-      }
+  var invited = List<Invitation>()
+  for position, topic in topics {
+    invariant every found in invited { @honors(found, topics, time) }
+    invariant every other: Invitation {
+      if other.1 < position and @honors(other, topics, time) { invited.has(other) }
     }
 
     members = @by_topic.get(topic) else continue
-    spec before = ranks
+    spec before = invited
     for rank, since in members.entries {
-      invariant every found in ranks { before.has(found) or @has_followed(found, topic, time) }
-      invariant every found in before { ranks.has(found) }
+      invariant every found in invited { @honors(found, topics, time) }
+      invariant every found in before { invited.has(found) }
       invariant every other: Rank {
-        if not _rest.has(other) and @has_followed(other, topic, time) { ranks.has(other) }
+        if not _rest.has(other) and @has_followed(other, topic, time) {
+          invited.has((other, position))
+        }
       }
 
-      if since < time { ranks.push(rank) }
+      if since < time { invited.push((rank, position)) }
     }
   }
 
-  ranks.sort()
-  ranks.dedup()
-  ranks
+  invited.sort()
+  invited
 }
 
-// Returns whether `of_any` would include this one.
-pub fn Followers.follows_any(self, rank: Rank, topics: Set<Topic>, time: Int) -> Bool {
-  claim result == @has_followed_any(rank, topics, time)
-  claim never panics
-  claim terminates
-
-  followed = @by_rank.get(rank) else return false
-
-  // Either set may be huge, as when a blast hits every monster, so this goes through the smaller.
-  if followed.entries.size < topics.size {
-    followed.entries.any((topic, _) => topics.has(topic) and @has_followed(rank, topic, time))
-  } else {
-    topics.any(topic => @has_followed(rank, topic, time))
-  }
+// Returns whether an invitation still stands, since its follower hasn't left that topic.
+pub fn Followers.honors(self, invitation: Invitation, topics: [Topic], time: Int) -> Bool {
+  topics.get(invitation.1) is some(topic) and @has_followed(invitation.0, topic, time)
 }
 
 // Returns whether a subscription has followed a topic, without a break, since before a time.
@@ -183,7 +176,7 @@ pub fn Followers.has_followed(self, rank: Rank, topic: Topic, time: Int) -> Bool
   @since(rank, topic) is some(since) and since < time
 }
 
-pub spec fn Followers.has_followed_any(self, rank: Rank, topics: Set<Topic>, time: Int) -> Bool {
+pub spec fn Followers.has_followed_any(self, rank: Rank, topics: [Topic], time: Int) -> Bool {
   any topic: Topic { topics.has(topic) and @has_followed(rank, topic, time) }
 }
 

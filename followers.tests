@@ -2,7 +2,7 @@ const first: Rank = (-1, 0)
 const second: Rank = (-1, 1)
 const urgent: Rank = (-6, 2)
 
-test "the followers of several topics come in order and once each, without latecomers" {
+test "the followers of several topics are invited in order, by each topic, without latecomers" {
   var followers = Followers<Char>.new()
   for (rank, topic, time) in [
     (second, 'a', 1),
@@ -13,13 +13,16 @@ test "the followers of several topics come in order and once each, without latec
     expect followers.add(rank, topic, time)
   }
 
-  expect followers.of_any(Set.of(['a', 'b', 'c']), 5) == [urgent, first, second]
-  expect followers.of_any(Set.of(['a', 'b', 'c']), 4) == [urgent, second]
-  expect followers.of_any(Set.of(['b']), 3) == [urgent]
+  all = ['a', 'b', 'c']
+  expect followers.invitations(all, 5) == [(urgent, 1), (first, 0), (second, 0), (second, 1)]
+  expect followers.invitations(all, 4) == [(urgent, 1), (second, 0), (second, 1)]
+  expect followers.invitations(['b'], 3) == [(urgent, 0)]
 
-  (rank, time) = (each(first, second, urgent), each(0..6))
-  topics = Set.of(['a', 'b', 'c'].first_items(each(0..4)))
-  expect followers.follows_any(rank, topics, time) == followers.of_any(topics, time).has(rank)
+  invitation = (each(first, second, urgent), each(0..3))
+  time = each(0..6)
+  topics = all.first_items(each(0..4))
+  expect followers.honors(invitation, topics, time)
+    == followers.invitations(topics, time).has(invitation)
 }
 
 test "following twice keeps the earlier time, and leaving loses it" {

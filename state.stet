@@ -7,7 +7,7 @@ part pause
 
 import sorted { SortedMap }
 import ./compact { CompactMap }
-import ./followers { Followers }
+import ./followers { Followers, Invitation }
 import ./queue { Queue }
 import ./roster { Rank, Roster }
 
@@ -47,7 +47,7 @@ type Subscriber<Listener: Owned> {
 type Queued<Event: Owned, Topic: Key + Copy> {
   event: Event?,  // This is none only while a Delivery holds the event.
   audience: Int,  // The next number when it was emitted. Those who joined since then miss it.
-  topics: Box<Set<Topic>>?,  // The Box keeps the queue small in a program with no topics.
+  topics: Box<List<Topic>>?,  // Each is listed once. The Box keeps an event with none small.
 }
 
 pub type State<Event: Owned, Listener: Owned, Topic: Key + Copy> {
@@ -57,9 +57,9 @@ pub type State<Event: Owned, Listener: Owned, Topic: Key + Copy> {
   scopes: Map<Scope, CompactMap<Subscription, ()>>,  // The members of each scope that hasn't ended.
   scopes_made: Int,
   queue: Queue<Queued<Event, Topic>>,  // An event stays at the front throughout its round.
-  invited: List<Rank>,  // The followers who had a turn when that event reached the front, in order.
+  invited: List<Invitation>,  // Those that stood when that event reached the front, in order.
   last_called: Rank?,  // How far that round has got. A rank stays meaningful if its owner leaves.
-  set_aside: List<Rank>?,  // The `invited` of an event that lost the front to urgent ones.
+  set_aside: List<Invitation>?,  // The `invited` of an event that lost the front to urgent ones.
   history: ProofOnly<History<Event>>,
 }
   claim @subscribers.is_valid()
@@ -91,11 +91,11 @@ pub type State<Event: Owned, Listener: Owned, Topic: Key + Copy> {
 
   // No follower with a turn is left out of the round, and no general listener is taken for one.
   claim @invited.is_sorted()
-  claim every rank in @invited { rank.1 < @next_number and not @subscribers.general.has(rank) }
+  claim every it in @invited { it.0.1 < @next_number and not @subscribers.general.has(it.0) }
   claim if @queue.first() is some(queued) { queued.is_covered_by(@invited, @followers) }
   claim if @set_aside is some(listed) {
     listed.is_sorted()
-      and (every rank in listed { rank.1 < @next_number and not @subscribers.general.has(rank) })
+      and (every it in listed { it.0.1 < @next_number and not @subscribers.general.has(it.0) })
       and @queue.has_urgent()
       and @queue.get(@queue.urgent_end()) is some(passed)
       and passed.is_covered_by(listed, @followers)
@@ -502,7 +502,7 @@ pub fn State.emit(edit self, take event: Event, topics: [Topic], urgent: Bool) {
   claim never panics
 
   @history = proof_only(@history.with_round(@round_for(urgent), event, urgent))
-  distinct = if topics.is_empty() { none } else { some(Box.of(Set.of(topics))) }
+  distinct = if topics.is_empty() { none } else { some(Box.of(Set.of(topics).into_list())) }
   queued = Queued { event, audience: @next_number, topics: distinct }
   spec added = queued
   has_begun = @last_called is not none
@@ -558,12 +558,16 @@ pub spec fn State.is_after_emit(
 
 // Merges the followers of an event's topics. That's done once for each round, since an event may
 // have too many topics to look at each for every delivery. Nobody can gain a turn afterward.
-fn Queued.invitations(self, followers: Followers<Topic>) -> List<Rank> {
+fn Queued.invitations(self, followers: Followers<Topic>) -> List<Invitation> {
   claim result.is_sorted()
-  claim every rank: Rank { result.has(rank) == @reaches(rank, followers) }
+  claim every invitation: Invitation { result.has(invitation) == @honors(invitation, followers) }
 
   topics = @topics else return []
-  followers.of_any(topics, @audience)
+  followers.invitations(topics, @audience)
+}
+
+fn Queued.honors(self, invitation: Invitation, followers: Followers<Topic>) -> Bool {
+  @topics is some(topics) and followers.honors(invitation, topics, @audience)
 }
 
 // Drops the events whose rounds are over, and returns who is due to hear the first that's left.
@@ -641,24 +645,24 @@ inline fn Queued.next_due<Event: Owned, Topic: Key + Copy, Listener: Owned>(
   subscribers: Roster<Subscriber<Listener>>,
   followers: Followers<Topic>,
   wants: fn(Listener, Event) -> Bool,
-  invited: [Rank],
+  invited: [Invitation],
   after: Rank?,
 ) -> Rank? {
   event = try @event  // An Emitter is proved to hold it, as it does every listener.
-  var passed = after
-  start = if after is some(last) { invited.partition_point(rank => rank <= last) } else { 0 }
+  var passed = after, declined: Rank? = none
+  start = if after is some(last) { invited.partition_point(it => it.0 <= last) } else { 0 }
   for at in start..invited.size {
-    rank = invited[at]
+    (rank, _) = invited[at]
+    if rank == declined { continue }  // It may have more invitations, but it has only one turn.
     general = first_willing(subscribers.general, wants, event, @audience, passed, rank)
     if general is not none { return general }
-    if @topics is some(topics)
-        and followers.follows_any(rank, topics, @audience)
-        and subscribers.topical.get(rank)?.listener is some(listener)
-        and wants(listener, event) {
+    passed = rank
+    if not @honors(invited[at], followers) { continue }
+    if subscribers.topical.get(rank)?.listener is some(listener) and wants(listener, event) {
       return rank
     }
 
-    passed = rank
+    declined = rank
   }
 
   first_willing(subscribers.general, wants, event, @audience, passed, none)
@@ -955,9 +959,9 @@ spec fn Queued.reaches(self, rank: Rank, followers: Followers<Topic>) -> Bool {
   @topics is some(topics) and followers.has_followed_any(rank, topics, @audience)
 }
 
-spec fn Queued.is_covered_by(self, invited: [Rank], followers: Followers<Topic>) -> Bool {
-  every rank: Rank {
-    if @reaches(rank, followers) { invited.has(rank) }
+spec fn Queued.is_covered_by(self, invited: [Invitation], followers: Followers<Topic>) -> Bool {
+  every invitation: Invitation {
+    if @honors(invitation, followers) { invited.has(invitation) }
   }
 }
 
