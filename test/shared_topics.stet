@@ -67,7 +67,26 @@ fn drawn(seed: Int, others: Int) -> Duration {
   time
 }
 
+// A follower leaves an event's topics one by one, with a pause after each, but keeps the last.
+fn leaving_between_pauses(has_pauses: Bool) -> Duration {
+  start = usage.so_far().time
+  var bus = Bus.new(wants_all)
+  topics = List.filled_by(100_000, i => i)
+  follower = bus.subscribe(0, topics: topics)
+  bus.emit(0, topics)
+  for topic in topics[..topics.size - 1] {
+    bus.leave(follower, topic)
+    if has_pauses {
+      _ = bus.dispatch_at_most(0, (edit _listener, _, edit _context) => {})
+    }
+  }
+
+  _ = time_to_drain(edit bus, 1)
+  usage.so_far().time - start
+}
+
 fn main() {
+  compare("leaving between pauses", leaving_between_pauses(true), leaving_between_pauses(false))
   compare("the shared topic last", one_in_common(is_first: false), one_in_common(is_first: true))
   for seed in 0..6 {
     compare("drawn lists {seed}", drawn(seed, others: 1000), drawn(seed, others: 0))
