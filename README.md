@@ -174,7 +174,9 @@ An event's followers are listed and sorted when it first reaches the front of th
 
 The memory for a topic, a subscription or a scope goes by what it has now. Each gives back its spare room when it falls below a quarter of its peak, which adds little to the average cost of leaving. Nothing is kept for a topic with no followers and no queued events. The tables that the whole emitter shares, such as the queue and the table of topics, keep their room for later.
 
-Urgent events have their own lane, so emitting one doesn't go through the queue. In test/large.stet, emitting and delivering a million events, half of them urgent, takes about a tenth of a second. A pause searches for the next delivery, and a later dispatch searches again. So if urgent events pass an event at many pauses, each pause goes past the listeners at the start of its round that decline it or have left.
+Urgent events have their own lane, so emitting one doesn't go through the queue. In test/large.stet, emitting and delivering a million events, half of them urgent, takes about a tenth of a second.
+
+A pause has to find a delivery that's due, so it may go past unwanted events, listing their followers, and past listeners that decline or have left. The dispatch that makes the delivery goes past them again, but later pauses don't: they look on from where the last one got to, however many urgent events pass meanwhile. If nothing is due from there on, a pause has gone through the rest of the queue, and then searches afresh from the front. In test/large_pauses.stet, 10,000 pauses behind 200,000 listeners or events add about 10 ms.
 
 ## What's proved
 A *turn* is a listener's chance to hear an event. If it wants the event then, your handler is called, which is a *delivery*. The next section gives the limits of these proofs.

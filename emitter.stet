@@ -6,7 +6,7 @@ pub module
 must only panic explicitly
 
 import sorted
-import ./state { Delivery, State }
+import ./state { Bookmarks, Delivery, State }
 
 pub type Subscription = state.Subscription
 pub type Scope = state.Scope
@@ -23,6 +23,10 @@ pub type Emitter<Event: Owned, Listener: Owned, Topic: Key + Copy = ()> {
   // An empty State, which stands in while a handler has the real one. With the Boxes, that makes a
   // delivery swap two pointers. Moving a whole State, and making an empty one, is much slower.
   spare: Box<State<Event, Listener, Topic>>? = none,
+
+  // Where pauses got to. They're kept out of the State, so nothing that's delivered depends on
+  // them.
+  bookmarks: Bookmarks = Bookmarks.new(),
 }
   // Between deliveries, every subscription has its listener, and the queue has all its events.
   claim every subscription: Subscription { not @state.has_lent(subscription) }
@@ -318,9 +322,13 @@ internal fn Emitter.deliver_next<Event: Owned, Listener: Owned, Topic: Key + Cop
   true
 }
 
-internal fn Emitter.advance(edit self) -> Subscription? { @state.advance(@wants) }
+internal fn Emitter.advance(edit self) -> Subscription? {
+  next = @state.advance(@wants)
+  if next is none { @bookmarks = Bookmarks.new() }  // One may hold a long list of followers.
+  next
+}
 
-internal fn Emitter.pause(edit self) -> Bool { @state.pause(@wants) }
+internal fn Emitter.pause(edit self) -> Bool { @state.pause(@wants, edit @bookmarks) }
 
 internal fn Emitter.deliver<Event: Owned, Listener: Owned, Topic: Key + Copy, E>(
   edit self,

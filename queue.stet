@@ -4,7 +4,14 @@
 pub type Queue<Item: Any> {
   ahead: Deque<Item>,  // The urgent items, after any first item that they weren't allowed to pass.
   behind: Deque<Item>,
+
+  // How many of each kind have been pushed. These wrap, since only their differences matter.
+  urgent_count: Int = 0,
+  ordinary_count: Int = 0,
 }
+
+// A lane's positions. Its items have consecutive numbers, and keep them as others come and go.
+pub data Lane { start: Size, size: Size, first_number: Int }
 
 pub fn Queue.new() -> Queue<Item> { Queue { ahead: Deque(), behind: Deque() } }
 
@@ -23,7 +30,10 @@ pub fn Queue.pop(edit self) -> Item? {
   if @ahead.is_empty() { @behind.pop_front() } else { @ahead.pop_front() }
 }
 
-pub fn Queue.push(edit self, take item: Item) { @behind.push_back(item) }
+pub fn Queue.push(edit self, take item: Item) {
+  @behind.push_back(item)
+  @ordinary_count = @ordinary_count +% 1
+}
 
 // Adds an item after the urgent ones. With `keeps_first`, the first item stays first, whatever its
 // kind.
@@ -33,7 +43,18 @@ pub fn Queue.push_urgent(edit self, take item: Item, keeps_first: Bool) {
   }
 
   @ahead.push_back(item)
+  @urgent_count = @urgent_count +% 1
 }
+
+pub fn Queue.lane(self, urgent: Bool) -> Lane {
+  if urgent {
+    Lane { start: 0, size: @ahead.size, first_number: @urgent_count -% @ahead.size }
+  } else {
+    Lane { start: @ahead.size, size: @behind.size, first_number: @ordinary_count -% @behind.size }
+  }
+}
+
+pub fn Queue.popped_count(self) -> Int { @urgent_count +% @ordinary_count -% @count() }
 
 // Positions count through the two lanes as one sequence.
 pub fn Queue.get(self, position: Int) -> edit Item? {

@@ -27,3 +27,17 @@ test "a first item that's kept is the only one that isn't passed" {
   queue.push_urgent(4, keeps_first: true)
   expect drained(queue) == [1, 3, 4, 2]
 }
+
+test "an item keeps its number in its lane while others come and go" {
+  var queue = Queue<Int>.new()
+  for item in 0..3 { queue.push(item) }
+  queue.push_urgent(3, keeps_first: true)
+  queue.push_urgent(4, keeps_first: true)
+  expect queue.lane(urgent: false) == Lane { start: 3, size: 2, first_number: 1 }
+  expect queue.get(3) == 1 and queue.popped_count() == 0
+
+  expect queue.pop() == 0 and queue.pop() == 3
+  expect queue.lane(urgent: true) == Lane { start: 0, size: 1, first_number: 1 }
+  expect queue.lane(urgent: false) == Lane { start: 1, size: 2, first_number: 1 }
+  expect queue.get(1) == 1 and queue.popped_count() == 2
+}

@@ -8,7 +8,7 @@ part pause
 import sorted { SortedMap }
 import ./compact { CompactMap }
 import ./followers { Followers, Invitation }
-import ./queue { Queue }
+import ./queue { Lane, Queue }
 import ./roster { Rank, Roster }
 
 // Identifies one subscription. An emitter never gives out the same one twice, but nothing ties it
@@ -588,7 +588,7 @@ pub fn State.advance(edit self, wants: fn(Listener, Event) -> Bool) -> Subscript
   }
 
   // Asking again gives the same answer and changes nothing, which is why a pause leaves no trace.
-  claim @next_in_round(wants) == result?.rank
+  claim @next_in_round(wants)?.0 == result?.rank
   claim if old @queue.is_empty() or (old self).next_in_round(wants) is not none {
     identical(self, old self)
   }
@@ -599,11 +599,11 @@ pub fn State.advance(edit self, wants: fn(Listener, Event) -> Bool) -> Subscript
   claim terminates
   claim never panics
 
-  if @continue_round(wants) is some(rank) { return Subscription { rank } }
+  if @continue_round(wants) is some((rank, _)) { return Subscription { rank } }
   while not @queue.is_empty() {
     decreases @queue.count()
 
-    if @next_in_round(wants) is some(rank) { return Subscription { rank } }
+    if @next_in_round(wants) is some((rank, _)) { return Subscription { rank } }
     @drop_first()
   }
 
@@ -611,7 +611,7 @@ pub fn State.advance(edit self, wants: fn(Listener, Event) -> Bool) -> Subscript
 }
 
 // Returns who is due next in a round that has begun. If nobody is, it drops that round's event.
-inline fn State.continue_round(edit self, wants: fn(Listener, Event) -> Bool) -> Rank? {
+inline fn State.continue_round(edit self, wants: fn(Listener, Event) -> Bool) -> Invitation? {
   if @last_called is none { return none }
   next = @next_in_round(wants)
   if next is none { @drop_first() }
@@ -628,10 +628,12 @@ fn State.drop_first(edit self) {
   prove every i in 0..@queue.count() { before.holds_event(i + 1) and @holds_event(i) }
 }
 
-fn State.next_in_round(self, wants: fn(Listener, Event) -> Bool) -> Rank? {
-  claim if result is some(rank) { @is_due_now(rank, wants) }
+fn State.next_in_round(self, wants: fn(Listener, Event) -> Bool) -> Invitation? {
+  claim if result is some((rank, _)) { @is_due_now(rank, wants) }
   claim every subscription: Subscription {
-    if @is_due_now(subscription.rank, wants) { result is some(rank) and rank <= subscription.rank }
+    if @is_due_now(subscription.rank, wants) {
+      result is some((rank, _)) and rank <= subscription.rank
+    }
   }
 
   queued = try @queue.first()
@@ -639,7 +641,8 @@ fn State.next_in_round(self, wants: fn(Listener, Event) -> Bool) -> Rank? {
 }
 
 // Returns the first listener after a rank that has a turn at this event, and wants it. It goes
-// through the general listeners and the followers together, so nobody is asked ahead of its turn.
+// through the general listeners and the followers together, so nobody is asked ahead of its turn. A
+// general listener needs no invitation, so it's returned with a position of 0.
 inline fn Queued.next_due<Event: Owned, Topic: Key + Copy, Listener: Owned>(
   self,
   subscribers: Roster<Subscriber<Listener>>,
@@ -647,7 +650,7 @@ inline fn Queued.next_due<Event: Owned, Topic: Key + Copy, Listener: Owned>(
   wants: fn(Listener, Event) -> Bool,
   invited: [Invitation],
   after: Rank?,
-) -> Rank? {
+) -> Invitation? {
   event = try @event  // An Emitter is proved to hold it, as it does every listener.
   var passed = after, declined: Rank? = none
   start = if after is some(last) { invited.partition_point(it => it.0 <= last) } else { 0 }
@@ -655,17 +658,17 @@ inline fn Queued.next_due<Event: Owned, Topic: Key + Copy, Listener: Owned>(
     (rank, _) = invited[at]
     if rank == declined { continue }  // It may have more invitations, but it has only one turn.
     general = first_willing(subscribers.general, wants, event, @audience, passed, rank)
-    if general is not none { return general }
+    if general is some(found) { return (found, 0) }
     passed = rank
     if not @honors(invited[at], followers) { continue }
     if subscribers.topical.get(rank)?.listener is some(listener) and wants(listener, event) {
-      return rank
+      return invited[at]
     }
 
     declined = rank
   }
 
-  first_willing(subscribers.general, wants, event, @audience, passed, none)
+  (try first_willing(subscribers.general, wants, event, @audience, passed, none), 0)
 }
 
 // This is given only what it searches, since State's claims would swamp the proof of its loop.
