@@ -198,24 +198,29 @@ Of the calls that emit, subscribe, change topics and end things, on both an `Emi
 - None of them changes any other subscription, scope or queued event. `is_subscribed`, `is_open`, `is_following`, `listener`, `subscription_count` and `queued_count` report that same state.
 - None of them panics, unless a count of subscriptions, follows or scopes overflows.
 - A topic that nobody follows is removed from the table of topics.
+- By the package's own count, a topic, a subscription or a scope keeps room for at most four times what it has now, or for eight.
 
 Of a dispatch:
 - It calls your handler exactly once for each delivery, with that delivery's listener, event and subscription.
 - All that the handler does is kept, even if it then fails. That delivery counts and the dispatch fails, so the next one loses and repeats nothing.
 - It never makes more deliveries than its limit, pauses only at that limit with another one due, and finishes only when the queue is empty.
-- Pausing at any limits and then resuming makes the same deliveries in the same order as never pausing, and leaves the same emitter, provided that you don't change the emitter during the pauses.
+- A pause drops no event behind the last call, whether or not anyone wants it yet, and the events that it keeps have the same turns as before.
+- Pausing at any limits and then resuming makes the same deliveries in the same order as never pausing, provided that you don't change the emitter during the pauses. It leaves the same emitter too, except that after a failure it still notes where the pauses got to.
 - The package's checks of its own state never fail during a dispatch. A delivery can only panic if your code does, or if a count of subscriptions, follows or scopes overflows.
 
 ## Where the proofs stop
 - The package is generic, and its proofs are checked for the types that this repository uses. Those about your handler are checked for the one in proved.stet. It follows any finite script, and may emit ordinary and urgent events, subscribe, unsubscribe, follow and leave topics, open and end scopes, edit its listener or fail, in any order. It doesn't swap its `Context` with another emitter's.
-- Nothing is proved about time or memory: not that a dispatch with no limit ends, that one with a limit is quick, or that leaving a topic frees memory.
+- Nothing is proved about time or bytes: not that a dispatch with no limit ends, that one with a limit is quick, or that the room which is counted as given back is freed.
 - Pausing is compared only with a dispatch that ends, and only up to its first failure.
 - Nothing ties a `Subscription` or a `Scope` to its emitter.
 
 ## What's only tested
 - Whole runs that mix pauses, failures and calls between dispatches. Each step of those is proved, and tests/model.tests compares generated runs with a plain model.
+- That an urgent event during a pause gives the same calls as one from the last handler, and that a pause does drop a begun event with nothing more due. tests/model.tests draws runs of both.
 - That `wants` isn't asked about a listener with no turn, what `follower_count` returns, and that unequal subscriptions and scopes print differently.
 - Events and listeners that can't be copied, and copying an emitter.
 - That those with a cleanup are released exactly once, and on time. tests/cleanup.tests checks generated runs of ordinary events, and an example with urgent ones.
 - That the package works from another project. test/importer.sh runs tests/ and the examples above in one, and checks that the package leaves it nothing to prove.
 - That it copes with a million listeners or events, in test/large.stet, and with 200,000 topics or followers, in test/large_topics.stet. Those print the times under Costs, but don't check them.
+- That leaving gives memory back, in test/memory.stet, which has to stay under 50 MB.
+- That pauses don't keep going past a crowd, in test/large_pauses.stet, and that a turn takes no time for unshared topics, in test/shared_topics.stet. Each run is timed against one that should cost about the same.

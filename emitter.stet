@@ -17,26 +17,14 @@ pub type Outcome = finished | paused
 
 // A program that uses no topics can leave out `Topic`.
 pub type Emitter<Event: Owned, Listener: Owned, Topic: Key + Copy = ()> {
-  internal readonly wants: fn(Listener, Event) -> Bool,
-  internal readonly state: Box<State<Event, Listener, Topic>>,
-
-  // An empty State, which stands in while a handler has the real one. With the Boxes, that makes a
-  // delivery swap two pointers. Moving a whole State, and making an empty one, is much slower.
-  spare: Box<State<Event, Listener, Topic>>? = none,
-
-  // Where pauses got to. They're kept out of the State, so nothing that's delivered depends on
-  // them.
-  bookmarks: Bookmarks = Bookmarks.new(),
+  internal readonly core: Core<Event, Listener, Topic>,
+  internal bookmarks: Bookmarks = Bookmarks.new(),  // Where pauses got to.
 }
-  // Between deliveries, every subscription has its listener, and the queue has all its events.
-  claim every subscription: Subscription { not @state.has_lent(subscription) }
-  claim @state.holds_current_event()
-  claim if @spare is some(empty) { empty.is_new() }
-  claim every pub method { identical(@wants, old @wants) }
+  claim every pub method except [lend_core] { identical(@core.wants, old @core.wants) }
 
   // Each call keeps what the State's methods do. proved.stet has the claims for a dispatch.
-  claim every pub method except [dispatch, dispatch_at_most, deliver_next, deliver] {
-    @state.revives_nothing(old @state) and @state.keeps_calls(old @state)
+  claim every pub method except [dispatch, dispatch_at_most, deliver_next, lend_core] {
+    @core.state.revives_nothing(old @core.state) and @core.state.keeps_calls(old @core.state)
   }
 
   claim every pub method except [
@@ -44,11 +32,12 @@ pub type Emitter<Event: Owned, Listener: Owned, Topic: Key + Copy = ()> {
     dispatch,
     dispatch_at_most,
     deliver_next,
-    deliver,
+    lend_core,
     advance,
     pause,
+    look_ahead,
   ] {
-    @state.keeps_events(old @state) and @state.keeps_topic_turns(old @state)
+    @core.state.keeps_events(old @core.state) and @core.state.keeps_topic_turns(old @core.state)
   }
 
   claim every pub method except [
@@ -57,10 +46,11 @@ pub type Emitter<Event: Owned, Listener: Owned, Topic: Key + Copy = ()> {
     dispatch,
     dispatch_at_most,
     deliver_next,
-    deliver,
+    lend_core,
     advance,
     pause,
-  ] { @state.keeps_turns(old @state) }
+    look_ahead,
+  ] { @core.state.keeps_turns(old @core.state) }
 
   claim every pub method except [
     subscribe,
@@ -70,8 +60,8 @@ pub type Emitter<Event: Owned, Listener: Owned, Topic: Key + Copy = ()> {
     dispatch,
     dispatch_at_most,
     deliver_next,
-    deliver,
-  ] { @state.keeps_topics(old @state) }
+    lend_core,
+  ] { @core.state.keeps_topics(old @core.state) }
 
   claim every pub method except [
     open_scope,
@@ -79,8 +69,23 @@ pub type Emitter<Event: Owned, Listener: Owned, Topic: Key + Copy = ()> {
     dispatch,
     dispatch_at_most,
     deliver_next,
-    deliver,
-  ] { @state.keeps_scopes(old @state) }
+    lend_core,
+  ] { @core.state.keeps_scopes(old @core.state) }
+
+// All that a delivery can see. The bookmarks are outside it, so no delivery depends on where
+// earlier dispatches paused.
+internal type Core<Event: Owned, Listener: Owned, Topic: Key + Copy> {
+  internal readonly wants: fn(Listener, Event) -> Bool,
+  internal readonly state: Box<State<Event, Listener, Topic>>,
+
+  // An empty State, which stands in while a handler has the real one. With the Boxes, that makes a
+  // delivery swap two pointers. Moving a whole State, and making an empty one, is much slower.
+  spare: Box<State<Event, Listener, Topic>>? = none,
+}
+  // Between deliveries, every subscription has its listener, and the queue has all its events.
+  claim every subscription: Subscription { not @state.has_lent(subscription) }
+  claim @state.holds_current_event()
+  claim if @spare is some(empty) { empty.is_new() }
 
 // What a handler may do to the emitter that's calling it. It has no `dispatch`, so rounds can't
 // nest, and it's unique, so a handler can't keep a copy and rewind to it.
@@ -118,9 +123,9 @@ pub unique type Context<Event: Owned, Listener: Owned, Topic: Key + Copy = ()> {
 // Returns an emitter with no listeners. A listener gets only the events for which `wants` is true,
 // and it's asked when that listener's turn comes.
 pub fn Emitter.new(take wants: fn(Listener, Event) -> Bool) -> Emitter<Event, Listener, Topic> {
-  claim identical(result.wants, wants) and result.state.is_new()
+  claim identical(result.core.wants, wants) and result.core.state.is_new()
 
-  Emitter { wants, state: Box.of(State.new()) }
+  Emitter { core: Core { wants, state: Box.of(State.new()) } }
 }
 
 // Adds a listener for the events that are emitted from now on. A higher priority is called first,
@@ -136,40 +141,48 @@ pub fn Emitter.subscribe(
 ) -> ignorable Subscription {
   from topics
 
-  claim @state.is_after_subscribe(old @state, listener, priority, once, none, topics, result)
+  claim @core.state.is_after_subscribe(
+    old @core.state,
+    listener,
+    priority,
+    once,
+    none,
+    topics,
+    result,
+  )
   claim never panics except [state.out_of_numbers, sorted.SortedMap.count_one_more]
 
-  @state.subscribe(listener, priority, once, scope: none, topics)
+  @core.state.subscribe(listener, priority, once, scope: none, topics)
 }
 
 // Ends a subscription at once, so its listener doesn't get even the events that are already queued.
 // Returns false if it had already ended.
 pub fn Emitter.unsubscribe(edit self, subscription: Subscription) -> ignorable Bool {
-  claim @state.is_after_unsubscribe(old @state, subscription, result)
+  claim @core.state.is_after_unsubscribe(old @core.state, subscription, result)
   claim never panics
 
-  @state.unsubscribe(subscription)
+  @core.state.unsubscribe(subscription)
 }
 
 pub fn Emitter.is_subscribed(self, subscription: Subscription) -> Bool {
-  claim result == @state.is_subscribed(subscription)
+  claim result == @core.state.is_subscribed(subscription)
 
-  @state.is_subscribed(subscription)
+  @core.state.is_subscribed(subscription)
 }
 
 // Returns how many subscriptions haven't ended.
 pub fn Emitter.subscription_count(self) -> Size {
-  claim result == @state.subscription_count()
+  claim result == @core.state.subscription_count()
 
-  @state.subscription_count()
+  @core.state.subscription_count()
 }
 
 // Returns a subscription's listener, with any edits that handlers have made to it, or none if the
 // subscription has ended.
 pub fn Emitter.listener(self, subscription: Subscription) -> read Listener? {
-  claim identical(result, @state.listener(subscription))
+  claim identical(result, @core.state.listener(subscription))
 
-  @state.listener(subscription)
+  @core.state.listener(subscription)
 }
 
 // Follows a topic, for the events that are emitted from now on. Returns false and changes nothing
@@ -177,40 +190,40 @@ pub fn Emitter.listener(self, subscription: Subscription) -> read Listener? {
 pub fn Emitter.follow(edit self, subscription: Subscription, topic: Topic) -> ignorable Bool {
   from topic
 
-  claim @state.is_after_follow(old @state, subscription, topic, result)
+  claim @core.state.is_after_follow(old @core.state, subscription, topic, result)
   claim never panics except [state.out_of_numbers]
 
-  @state.follow(subscription, topic)
+  @core.state.follow(subscription, topic)
 }
 
 // Leaves a topic at once, so the events that are already queued no longer come by it, even if it's
 // followed again. The subscription outlasts its last topic. Returns false if it didn't follow it.
 pub fn Emitter.leave(edit self, subscription: Subscription, topic: Topic) -> ignorable Bool {
-  claim @state.is_after_leave(old @state, subscription, topic, result)
+  claim @core.state.is_after_leave(old @core.state, subscription, topic, result)
   claim never panics
 
-  @state.leave(subscription, topic)
+  @core.state.leave(subscription, topic)
 }
 
 pub fn Emitter.is_following(self, subscription: Subscription, topic: Topic) -> Bool {
-  claim result == @state.is_following(subscription, topic)
+  claim result == @core.state.is_following(subscription, topic)
 
-  @state.is_following(subscription, topic)
+  @core.state.is_following(subscription, topic)
 }
 
 // Returns how many subscriptions follow a topic. General ones follow none.
 pub fn Emitter.follower_count(self, topic: Topic) -> Size {
-  claim result == @state.follower_count(topic)
+  claim result == @core.state.follower_count(topic)
 
-  @state.follower_count(topic)
+  @core.state.follower_count(topic)
 }
 
 // Starts a group of subscriptions that can be ended together. It takes memory until it's ended.
 pub fn Emitter.open_scope(edit self) -> Scope {
-  claim @state.is_after_open_scope(old @state, result)
+  claim @core.state.is_after_open_scope(old @core.state, result)
   claim never panics except [state.out_of_numbers]
 
-  @state.open_scope()
+  @core.state.open_scope()
 }
 
 // Works as `subscribe` does, but the subscription also ends when the scope does. If the scope has
@@ -225,30 +238,30 @@ pub fn Emitter.subscribe_in(
 ) -> ignorable Subscription fails ScopeEnded {
   from topics
 
-  claim fails == not (old @state).is_open(scope)
+  claim fails == not (old @core.state).is_open(scope)
   claim if fails {
-    identical(@state, old @state)
+    identical(@core.state, old @core.state)
   } else {
-    @state.is_after_subscribe(old @state, listener, priority, once, scope, topics, result)
+    @core.state.is_after_subscribe(old @core.state, listener, priority, once, scope, topics, result)
   }
 
   claim never panics except [state.out_of_numbers, sorted.SortedMap.count_one_more]
 
-  @state.subscribe_in(scope, listener, priority, once, topics)
+  @core.state.subscribe_in(scope, listener, priority, once, topics)
 }
 
 // Ends a scope and all of its subscriptions at once. Returns false if it had already ended.
 pub fn Emitter.end_scope(edit self, scope: Scope) -> ignorable Bool {
-  claim @state.is_after_end_scope(old @state, scope, result)
+  claim @core.state.is_after_end_scope(old @core.state, scope, result)
   claim never panics
 
-  @state.end_scope(scope)
+  @core.state.end_scope(scope)
 }
 
 pub fn Emitter.is_open(self, scope: Scope) -> Bool {
-  claim result == @state.is_open(scope)
+  claim result == @core.state.is_open(scope)
 
-  @state.is_open(scope)
+  @core.state.is_open(scope)
 }
 
 // Adds an event to the queue, for the general listeners and the followers of any of its topics.
@@ -257,17 +270,17 @@ pub fn Emitter.is_open(self, scope: Scope) -> Bool {
 pub fn Emitter.emit(edit self, take event: Event, topics: [Topic] = [], urgent: Bool = false) {
   from topics
 
-  claim @state.is_after_emit(old @state, event, topics, urgent)
+  claim @core.state.is_after_emit(old @core.state, event, topics, urgent)
   claim never panics
 
-  @state.emit(event, topics, urgent)
+  @core.state.emit(event, topics, urgent)
 }
 
 // Returns how many events are queued, including one that's partway through its round.
 pub fn Emitter.queued_count(self) -> Size {
-  claim result == @state.queued_count()
+  claim result == @core.state.queued_count()
 
-  @state.queued_count()
+  @core.state.queued_count()
 }
 
 // Calls `handle` for each event and each listener that wants it, until the queue is empty. If
@@ -290,18 +303,18 @@ pub fn Emitter.dispatch_at_most<Event: Owned, Listener: Owned, Topic: Key + Copy
   limit: Size,
   handle: fn(edit Listener, Event, edit Context<Event, Listener, Topic>) fails E,
 ) -> Outcome fails E {
-  claim Emitter.deliver.calls.size <= limit
-  claim if succeeds and result is :paused { Emitter.deliver.calls.size == limit }
+  claim Core.deliver.calls.size <= limit
+  claim if succeeds and result is :paused { Core.deliver.calls.size == limit }
   claim if succeeds { (result is :finished) == (@queued_count() == 0) }
   claim if succeeds and result is :paused {
-    any call: state.Call { @state.is_due(call, @wants) }
+    any call: state.Call { @core.state.is_due(call, @core.wants) }
   }
 
   // A pause loses no event, even one that nobody wants yet.
-  claim if succeeds and result is :paused { @state.keeps_unheard_events(old @state) }
+  claim if succeeds and result is :paused { @core.state.keeps_unheard_events(old @core.state) }
 
   for _ in 0..limit {
-    invariant @state.round() == (old @state).round() or @state.has_round_begun()
+    invariant @core.state.round() == (old @core.state).round() or @core.state.has_round_begun()
 
     if not @deliver_next(handle) { return :finished }
   }
@@ -316,21 +329,64 @@ internal fn Emitter.deliver_next<Event: Owned, Listener: Owned, Topic: Key + Cop
   handle: fn(edit Listener, Event, edit Context<Event, Listener, Topic>) fails E,
 ) -> Bool fails E {
   claim if succeeds and not result { @queued_count() == 0 }
+  claim if succeeds and result { @core.state.has_round_begun() }
+  claim Core.deliver.calls.size == if fails or result { 1 } else { 0 }
 
   subscription = @advance() else return false
-  @deliver(subscription, handle)
+  @core.deliver(subscription, handle)
   true
 }
 
+// This is for proved.stet, which makes deliveries with nothing else in sight.
+internal fn Emitter.lend_core(self) -> edit Core<Event, Listener, Topic> { @core }
+
+// Drops the events whose rounds are over, and returns who is due to hear the first that's left.
 internal fn Emitter.advance(edit self) -> Subscription? {
-  next = @state.advance(@wants)
+  claim @core.state.is_after_search(old @core.state, @core.wants, result)
+  claim (result is none) == (@queued_count() == 0)
+  claim terminates
+  claim never panics
+
+  next = @core.continue_round() else @core.advance()
   if next is none { @bookmarks = Bookmarks.new() }  // One may hold a long list of followers.
   next
 }
 
-internal fn Emitter.pause(edit self) -> Bool { @state.pause(@wants, edit @bookmarks) }
+// Returns whether another delivery is due. If so, it keeps every event that nobody has heard, since
+// an urgent one may yet make a listener want it. If not, it empties the queue.
+internal fn Emitter.pause(edit self) -> Bool {
+  claim @core.state.is_after_search(old @core.state, @core.wants, none)
+  claim result == (@queued_count() > 0)
+  claim terminates
+  claim never panics
 
-internal fn Emitter.deliver<Event: Owned, Listener: Owned, Topic: Key + Copy, E>(
+  if @look_ahead() { return true }
+  _ = @advance()
+  false
+}
+
+internal fn Emitter.look_ahead(edit self) -> Bool {
+  spec before = old @core.state
+
+  // Whatever the bookmarks say, the answer is right, and only a begun event can be dropped.
+  claim result == any call: state.Call { before.is_due(call, @core.wants) }
+  claim @core.state.is_after_search(before, @core.wants, none)
+  claim @core.state.round() == before.round()
+    or (before.has_round_begun() and @core.state.round() == before.round() + 1)
+  claim terminates
+  claim never panics
+
+  if @core.state.resume_round(@core.wants, edit @bookmarks) { return true }
+  next = @core.continue_round() else return @core.state.has_any_due(@core.wants, edit @bookmarks)
+  @core.state.mark_round(next, edit @bookmarks)
+  true
+}
+
+// These aren't passed `wants`, so a proof can tell that two calls from one state are alike.
+internal fn Core.continue_round(edit self) -> Subscription? { @state.continue_round(@wants) }
+internal fn Core.advance(edit self) -> Subscription? { @state.advance(@wants) }
+
+internal fn Core.deliver<Event: Owned, Listener: Owned, Topic: Key + Copy, E>(
   edit self,
   subscription: Subscription,
   handle: fn(edit Listener, Event, edit Context<Event, Listener, Topic>) fails E,
@@ -341,15 +397,19 @@ internal fn Emitter.deliver<Event: Owned, Listener: Owned, Topic: Key + Copy, E>
     fail e
   }
 
+  prove identical(context.event, some(delivery.event))
+  prove identical(context.state.current_event(), some(delivery.event))
   @spare = replace(edit @state, take_back(context, delivery))
 }
 
 // Begins a delivery, and moves the state into its Context. With these lines in `deliver`, the
 // `same as` claims in proved.stet wouldn't go through.
-fn Emitter.lend(
+fn Core.lend(
   edit self,
   subscription: Subscription,
 ) -> (Delivery<Event, Listener>, Context<Event, Listener, Topic>) {
+  claim result.0.subscription == subscription and result.1.subscription == subscription
+
   delivery = @state.begin_delivery(subscription)
   context = Context {
     subscription,
@@ -368,6 +428,16 @@ fn take_back<Event: Owned, Listener: Owned, Topic: Key + Copy>(
   if context.subscription != delivery.subscription {
     panic("a handler swapped its Context with another emitter's")
   }
+
+  end_delivery(context, delivery)
+}
+
+// This is apart from that check so that it can claim never to panic, which shortens a long proof.
+fn end_delivery<Event: Owned, Listener: Owned, Topic: Key + Copy>(
+  take context: Context<Event, Listener, Topic>,
+  take delivery: Delivery<Event, Listener>,
+) -> Box<State<Event, Listener, Topic>> {
+  claim never panics
 
   var returned = take context.state
   returned.end_delivery(delivery)

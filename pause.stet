@@ -14,6 +14,7 @@ pub type Bookmarks {
   urgent: Bookmark? = none,
   ordinary: Bookmark? = none,
 }
+  claim if @round is some((_, turn)) { turn.0.1 >= 0 }
 
 // How far pauses have looked down one lane of the queue.
 type Bookmark {
@@ -21,28 +22,49 @@ type Bookmark {
   turn: Invitation? = none,  // The turn at that event which was last found due.
   invited: List<Invitation>? = none,  // Its followers, if they had to be listed ahead of its round.
 }
+  claim if @turn is some(turn) { turn.0.1 >= 0 }
 
 pub fn Bookmarks.new() -> Bookmarks { Bookmarks {} }
 
-// Returns whether another delivery is due. If so, it keeps every event that nobody has heard, since
-// an urgent one may yet make a listener want it. If not, it empties the queue.
-pub fn State.pause(
-  edit self,
+// Returns whether it finds a turn due in a round that has begun, from that round's bookmark on.
+pub fn State.resume_round(
+  self,
   wants: fn(Listener, Event) -> Bool,
   edit bookmarks: Bookmarks,
 ) -> Bool {
-  if (@resume_round(wants, bookmarks) else @continue_round(wants)) is some(turn) {
-    bookmarks.round = (@queue.popped_count(), turn)
-    return true
-  }
+  claim if result { @has_due_at(0, wants) }
+  claim terminates
+  claim never panics
 
-  if not @queue.is_empty() and @has_any_due(wants, edit bookmarks) { return true }
-  bookmarks = Bookmarks.new()
-  _ = @advance(wants)
-  false
+  (round, turn) = bookmarks.round else return false
+  last = @last_called else return false
+  if round != @queue.popped_count() or turn.0 <= last { return false }
+  queued = @queue.first() else panic("a round that has begun has its event")
+  found = queued.next_due_from(@subscribers, @followers, wants, @invited, turn) else return false
+  prove @is_due_now(found.0, wants)
+  bookmarks.round = (round, found)
+  true
 }
 
-fn State.has_any_due(self, wants: fn(Listener, Event) -> Bool, edit bookmarks: Bookmarks) -> Bool {
+// Leaves a bookmark at a subscription's turn in the round that has begun.
+pub fn State.mark_round(self, subscription: Subscription, edit bookmarks: Bookmarks) {
+  if not @is_subscribed(subscription) { panic("a turn that's due has a subscriber") }
+  bookmarks.round = (@queue.popped_count(), (subscription.rank, 0))
+}
+
+// Returns whether any queued event has a delivery due, when no round has begun.
+pub fn State.has_any_due(
+  self,
+  wants: fn(Listener, Event) -> Bool,
+  edit bookmarks: Bookmarks,
+) -> Bool {
+  claim terminates
+  claim never panics
+  claim if not @has_round_begun() {
+    result == any call: Call { @is_due(call, wants) }
+  }
+
+  if @queue.is_empty() { return false }
   if bookmarks.urgent is not none or bookmarks.ordinary is not none {
     if @search_queue(wants, edit bookmarks) { return true }
     bookmarks = Bookmarks.new()  // A listener may have come to want an event that they were past.
@@ -51,18 +73,11 @@ fn State.has_any_due(self, wants: fn(Listener, Event) -> Bool, edit bookmarks: B
   @search_queue(wants, edit bookmarks)
 }
 
-// Looks on from the turn that was due at the last pause, if that's still ahead in this round.
-fn State.resume_round(
+inline fn State.search_queue(
   self,
   wants: fn(Listener, Event) -> Bool,
-  bookmarks: Bookmarks,
-) -> Invitation? {
-  (round, turn) = try bookmarks.round
-  if round != @queue.popped_count() or turn.0 <= try @last_called { return none }
-  @resume_event(try @queue.first(), wants, @invited, turn)
-}
-
-fn State.search_queue(self, wants: fn(Listener, Event) -> Bool, edit bookmarks: Bookmarks) -> Bool {
+  edit bookmarks: Bookmarks,
+) -> Bool {
   @search_lane(@queue.lane(urgent: true), wants, edit bookmarks.urgent)
     or @search_lane(@queue.lane(urgent: false), wants, edit bookmarks.ordinary)
 }
@@ -74,9 +89,33 @@ fn State.search_lane(
   wants: fn(Listener, Event) -> Bool,
   edit saved: Bookmark?,
 ) -> Bool {
+  require lane.start + lane.size <= @queue.count()
+
+  claim if result and not @has_round_begun() {
+    any call: Call { @is_due(call, wants) }
+  }
+
+  claim every call: Call {
+    if old saved is none
+        and 0 <= call.round - @round() - lane.start < lane.size
+        and @is_due(call, wants) {
+      result
+    }
+  }
+
+  claim never panics
+  claim terminates
+
   var bookmark = saved.take() else Bookmark { number: lane.first_number }
   if bookmark.number -% lane.first_number < 0 { bookmark = Bookmark { number: lane.first_number } }
   for index in bookmark.number -% lane.first_number..lane.size {
+    invariant if old saved is none { bookmark.turn is none and bookmark.invited is none }
+    invariant every call: Call {
+      if old saved is none and 0 <= call.round - @round() - lane.start < index {
+        not @is_due(call, wants)
+      }
+    }
+
     if @search_event(lane.start + index, wants, edit bookmark) {
       saved = bookmark
       return true
@@ -89,33 +128,58 @@ fn State.search_lane(
   false
 }
 
+// Moves a bookmark on to the next turn that's due at its event, or returns false if there's none.
 fn State.search_event(
   self,
   position: Int,
   wants: fn(Listener, Event) -> Bool,
   edit bookmark: Bookmark,
 ) -> Bool {
+  require 0 <= position < @queue.count()
+
+  claim if result and not @has_round_begun() { @has_due_at(position, wants) }
+  claim every call: Call {
+    if old bookmark.turn is none
+        and old bookmark.invited is none
+        and call.round == @round() + position
+        and @is_due(call, wants) {
+      result
+    }
+  }
+
+  claim never panics
+  claim terminates
+
   queued = @queue.get(position) else panic("a lane is part of the queue")
   if position > 0 and bookmark.invited is none { bookmark.invited = queued.invitations(@followers) }
   invited = if bookmark.invited is some(listed) { listed[..] } else { @invited[..] }
   bookmark.turn = if bookmark.turn is some(turn) {
-    @resume_event(queued, wants, invited, turn)
+    queued.next_due_from(@subscribers, @followers, wants, invited, turn)
   } else {
     queued.next_due(@subscribers, @followers, wants, invited, after: none)
+  }
+
+  prove if bookmark.turn is some((rank, _)) and not @has_round_begun() {
+    @is_due(Call { round: @round() + position, subscription: Subscription { rank } }, wants)
   }
 
   bookmark.turn is not none
 }
 
-// Returns the first turn that's due at an event, counting from one that was due before.
-fn State.resume_event(
+// Works as `next_due` does, but starts at a turn that was due before.
+fn Queued.next_due_from<Event: Owned, Topic: Key + Copy, Listener: Owned>(
   self,
-  queued: Queued<Event, Topic>,
+  subscribers: Roster<Subscriber<Listener>>,
+  followers: Followers<Topic>,
   wants: fn(Listener, Event) -> Bool,
   invited: [Invitation],
   turn: Invitation,
 ) -> Invitation? {
+  claim if subscribers.is_valid() and result is some((rank, _)) {
+    @is_due_to(rank, subscribers, followers, wants) and (if invited.is_sorted() { turn.0 <= rank })
+  }
+
   rest = invited[invited.partition_point(it => it < turn)..]
-  just_before = (turn.0.0, turn.0.1 - 1)
-  queued.next_due(@subscribers, @followers, wants, rest, after: just_before)
+  earlier_number = turn.0.1.checked_sub(1) else panic("subscriptions are numbered from 0")
+  @next_due(subscribers, followers, wants, rest, after: (turn.0.0, earlier_number))
 }

@@ -2,7 +2,7 @@
 // that it's given, so these give it a handler that can do anything that a Context allows.
 
 import sorted
-import ./emitter { Context, Emitter, Outcome, Scope, Subscription }
+import ./emitter { Context, Core, Emitter, Outcome, Scope, Subscription }
 import ./state { Call, State }
 
 // A listener is the list of the events that it wants.
@@ -80,6 +80,9 @@ fn Handler.handle(
   event: Int,
   edit context: Context<Int, Listener, Topic>,
 ) {
+  claim context.subscription == old context.subscription
+  claim never panics except [state.out_of_numbers, sorted.SortedMap.count_one_more]
+
   spec given = Loan { listener, state: context.state }
 
   has_failed = not act_out(edit @script, edit listener, edit context)
@@ -102,12 +105,16 @@ fn step(edit bus: Bus, edit handler: Handler) -> Bool {
 // can tell that two deliveries from one state are alike, without looking inside them.
 fn plain_step(edit bus: Bus, edit handler: Handler) -> Bool {
   subscription = bus.advance() else return false
-  deliver(edit bus, subscription, edit handler)
+  deliver(edit bus.lend_core(), subscription, edit handler)
   true
 }
 
-fn deliver(edit bus: Bus, subscription: Subscription, edit handler: Handler) {
-  bus.deliver(
+fn deliver(
+  edit core: Core<Int, Listener, Topic>,
+  subscription: Subscription,
+  edit handler: Handler,
+) {
+  core.deliver(
     subscription,
     (edit listener, event, edit context) => handler.handle(edit listener, event, edit context),
   )
@@ -115,10 +122,10 @@ fn deliver(edit bus: Bus, subscription: Subscription, edit handler: Handler) {
 
 // What a step does.
 pub fn describe_step(edit bus: Bus, edit handler: Handler) -> Bool {
-  spec before = old bus.state
-  spec wanted = old bus.wants
+  spec before = old bus.core.state
+  spec wanted = old bus.core.wants
 
-  claim identical(bus.wants, wanted)
+  claim identical(bus.core.wants, wanted)
 
   // Only a full counter can make it panic, so the package's checks of its own state never fail.
   claim never panics except [state.out_of_numbers, sorted.SortedMap.count_one_more]
@@ -127,22 +134,22 @@ pub fn describe_step(edit bus: Bus, edit handler: Handler) -> Bool {
   claim if succeeds and not result {
     (every call: Call { not before.is_due(call, wanted) })
       and identical(handler, old handler)
-      and bus.state.queued_count() == 0
-      and bus.state.keeps_calls(before)
-      and bus.state.keeps_subscribers(before)
-      and bus.state.keeps_scopes(before)
-      and bus.state.revives_nothing(before)
+      and bus.core.state.queued_count() == 0
+      and bus.core.state.keeps_calls(before)
+      and bus.core.state.keeps_subscribers(before)
+      and bus.core.state.keeps_scopes(before)
+      and bus.core.state.revives_nothing(before)
   }
 
   // Otherwise it records the first call that's due, and calls the handler exactly once, for that.
   claim if fails or result {
-    bus.state.calls().last() is some(call)
+    bus.core.state.calls().last() is some(call)
       and handler.visits.last() is some(visit)
       and before.is_next(call, wanted)
-      and bus.state.calls() == before.calls() + [call]
+      and bus.core.state.calls() == before.calls() + [call]
       and identical(handler.visits, old handler.visits + [visit])
       and visit.is_lent_from(before, call)
-      and visit.is_kept_in(bus.state)
+      and visit.is_kept_in(bus.core.state)
       and visit.has_failed == fails
   }
 
@@ -190,7 +197,7 @@ fn all_steps(edit bus: Bus, edit handler: Handler) {
 fn plain_steps(edit bus: Bus, edit handler: Handler) {
   loop {
     subscription = bus.advance() else return
-    deliver(edit bus, subscription, edit handler)
+    deliver(edit bus.lend_core(), subscription, edit handler)
   }
 }
 
@@ -221,76 +228,110 @@ fn some_steps(edit bus: Bus, limit: Size, edit handler: Handler) -> Outcome {
 // the handler in the same order, the same emitter, and the same failure if there's one. The proof
 // is a chain, since only loops that are written here can have invariants about this handler. It
 // leads to `plain_steps`, as the one from a plain `dispatch` does.
+//
+// A failure leaves the pauses' bookmarks, so each link puts the old ones back to compare the rest.
 pub fn dispatch_with_pauses(edit bus: Bus, edit handler: Handler, limits: [Size]) {
   claim same as paused_steps
 
-  for limit in limits {
-    if dispatch_at_most(edit bus, limit, edit handler) is :finished { return }
-  }
+  bookmarks = copy bus.bookmarks
+  {
+    for limit in limits {
+      if dispatch_at_most(edit bus, limit, edit handler) is :finished { return }
+    }
 
-  dispatch(edit bus, edit handler)
+    dispatch(edit bus, edit handler)
+  } catch e {
+    bus.bookmarks = bookmarks
+    fail e
+  }
 }
 
 fn paused_steps(edit bus: Bus, edit handler: Handler, limits: [Size]) {
   claim same as paused_plain_steps
 
-  for limit in limits {
-    for _ in 0..limit {
-      if not step(edit bus, edit handler) { return }
+  bookmarks = copy bus.bookmarks
+  {
+    for limit in limits {
+      for _ in 0..limit {
+        if not step(edit bus, edit handler) { return }
+      }
+
+      if not bus.pause() { return }
     }
 
-    if not bus.pause() { return }
+    while step(edit bus, edit handler) {}
+  } catch e {
+    bus.bookmarks = bookmarks
+    fail e
   }
-
-  while step(edit bus, edit handler) {}
 }
 
 // This and `plain_steps` write out each step, so that the proof sees both make the same delivery.
 fn paused_plain_steps(edit bus: Bus, edit handler: Handler, limits: [Size]) {
   claim same as plain_steps
 
+  bookmarks = copy bus.bookmarks
   spec var done = 0
-  for limit in limits {
-    invariant identical(handler, plain_steps.after(done).handler)
-    invariant is_level_with(bus, plain_steps.after(done).bus)
-
-    for _ in 0..limit {
+  {
+    for limit in limits {
       invariant identical(handler, plain_steps.after(done).handler)
       invariant is_level_with(bus, plain_steps.after(done).bus)
+      invariant identical(bookmarks, plain_steps.after(done).bus.bookmarks)
 
-      subscription = bus.advance() else return
-      prove looked_ahead(plain_steps.after(done).bus) is some(ahead)
-        and identical(ahead.0, bus)
-        and ahead.1 == subscription
-      deliver(edit bus, subscription, edit handler)
-      spec done += 1
+      for _ in 0..limit {
+        invariant identical(handler, plain_steps.after(done).handler)
+        invariant is_level_with(bus, plain_steps.after(done).bus)
+        invariant identical(bookmarks, plain_steps.after(done).bus.bookmarks)
+
+        next = bus.advance()
+        prove looked_ahead(plain_steps.after(done).bus) is some(ahead)
+          and identical(ahead.0.core, bus.core)
+          and ahead.1 == next
+        subscription = next else return
+        deliver(edit bus.lend_core(), subscription, edit handler)
+        spec done += 1
+      }
+
+      prove continued(plain_steps.after(done).bus.core) is not none
+      if not bus.pause() { return }
     }
 
-    if not bus.pause() { return }
-  }
+    loop {
+      invariant identical(handler, plain_steps.after(done).handler)
+      invariant is_level_with(bus, plain_steps.after(done).bus)
+      invariant identical(bookmarks, plain_steps.after(done).bus.bookmarks)
 
-  loop {
-    invariant identical(handler, plain_steps.after(done).handler)
-    invariant is_level_with(bus, plain_steps.after(done).bus)
-
-    subscription = bus.advance() else return
-    prove looked_ahead(plain_steps.after(done).bus) is some(ahead)
-      and identical(ahead.0, bus)
-      and ahead.1 == subscription
-    deliver(edit bus, subscription, edit handler)
-    spec done += 1
+      next = bus.advance()
+      prove looked_ahead(plain_steps.after(done).bus) is some(ahead)
+        and identical(ahead.0.core, bus.core)
+        and ahead.1 == next
+      subscription = next else return
+      deliver(edit bus.lend_core(), subscription, edit handler)
+      spec done += 1
+    }
+  } catch e {
+    bus.bookmarks = bookmarks
+    fail e
   }
 }
 
-// A pause looks for the next delivery, which may drop some finished rounds early. That makes no
-// difference, because the next step would begin by dropping them.
+// A pause may drop a finished round early. That makes no difference, because the next step would
+// begin by dropping it.
 spec fn is_level_with(bus: Bus, unpaused: Bus) -> Bool {
-  identical(bus, unpaused)
-    or (looked_ahead(unpaused) is some(ahead) and ahead.1 is not none and identical(bus, ahead.0))
+  identical(bus.core, unpaused.core)
+    or (continued(unpaused.core) is some(ahead)
+      and ahead.1 is none
+      and identical(bus.core, ahead.0))
 }
 
 // The result is optional so that a proof needn't show that this returns, which it couldn't, since
 // listing a round's followers may run out of memory.
+fn continued(core: Core<Int, Listener, Topic>) -> (Core<Int, Listener, Topic>, Subscription?)? {
+  var next = copy core
+  due = next.continue_round()
+  (next, due)
+}
+
 fn looked_ahead(bus: Bus) -> (Bus, Subscription?)? {
   var next = copy bus
   due = next.advance()

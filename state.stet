@@ -63,8 +63,9 @@ pub type State<Event: Owned, Listener: Owned, Topic: Key + Copy> {
   history: ProofOnly<History<Event>>,
 }
   claim @subscribers.is_valid()
+  claim @next_number >= 0
   claim every rank: Rank {
-    if @subscribers.has(rank) { rank.1 < @next_number }
+    if @subscribers.has(rank) { 0 <= rank.1 < @next_number }
   }
 
   claim every scope, _ in @scopes { scope.number < @scopes_made }
@@ -167,10 +168,10 @@ pub type State<Event: Owned, Listener: Owned, Topic: Key + Copy> {
   // Only an emission adds turns, and only a delivery, the end of a round, the end of a subscription
   // or leaving a topic takes any away.
   claim every i in 0..@queue.count() { @queue.at(i).audience <= @next_number }
-  claim every pub method except [emit, advance, pause, begin_delivery, leave] {
+  claim every pub method except [emit, continue_round, advance, begin_delivery, leave] {
     @keeps_turns(old self)
   }
-  claim every pub method except [emit, advance, pause, begin_delivery] {
+  claim every pub method except [emit, continue_round, advance, begin_delivery] {
     @keeps_topic_turns(old self)
   }
 
@@ -178,7 +179,7 @@ pub type State<Event: Owned, Listener: Owned, Topic: Key + Copy> {
   // what, unless that's its job.
   claim every pub method except [begin_delivery] { @keeps_calls(old self) }
   claim every pub method except [emit] { identical(@history.rounds, old @history.rounds) }
-  claim every pub method except [emit, advance, pause] { @keeps_events(old self) }
+  claim every pub method except [emit, continue_round, advance] { @keeps_events(old self) }
   claim every pub method except [open_scope, end_scope] { @keeps_scopes(old self) }
   claim every pub method except [subscribe, subscribe_in, follow, leave] { @keeps_topics(old self) }
 
@@ -570,55 +571,65 @@ fn Queued.honors(self, invitation: Invitation, followers: Followers<Topic>) -> B
   @topics is some(topics) and followers.honors(invitation, topics, @audience)
 }
 
-// Drops the events whose rounds are over, and returns who is due to hear the first that's left.
-pub fn State.advance(edit self, wants: fn(Listener, Event) -> Bool) -> Subscription? {
-  // No delivery is lost or made up, and the one that's found is the first.
-  claim every call: Call { @is_due(call, wants) == (old self).is_due(call, wants) }
-  claim if result is some(subscription) { @is_next(Call { round: @round(), subscription }, wants) }
-
-  // A turn that's still to come is kept even if it isn't wanted now, since its listener may change.
-  claim every call: Call {
-    if call.round >= @round() { @is_waiting(call) == (old self).is_waiting(call) }
-  }
-
-  claim every call: Call, topic: Topic {
-    if call.round >= @round() {
-      @is_waiting_on(call, topic) == (old self).is_waiting_on(call, topic)
-    }
-  }
-
-  // Asking again gives the same answer and changes nothing, which is why a pause leaves no trace.
-  claim @next_in_round(wants)?.0 == result?.rank
-  claim if old @queue.is_empty() or (old self).next_in_round(wants) is not none {
+// Returns who is due next in a round that has begun. If nobody is, it drops that round's event.
+pub fn State.continue_round(edit self, wants: fn(Listener, Event) -> Bool) -> Subscription? {
+  claim @is_after_search(old self, wants, result)
+  claim if result is not none or not (old self).has_round_begun() {
     identical(self, old self)
+  } else {
+    @round() == old @round() + 1
   }
 
-  claim (result is none) == @queue.is_empty()
-  claim if result is some(subscription) { @can_begin(subscription) }
-  claim @keeps_subscribers(old self)
+  claim (result is not none) == @has_round_begun()
   claim terminates
   claim never panics
 
-  if @continue_round(wants) is some((rank, _)) { return Subscription { rank } }
+  if @last_called is none { return none }
+  if @next_in_round(wants) is some(rank) { return Subscription { rank } }
+  @drop_first()
+  none
+}
+
+// Drops the events that have nothing due, and returns who is due to hear the first that's left.
+pub fn State.advance(edit self, wants: fn(Listener, Event) -> Bool) -> Subscription? {
+  claim @is_after_search(old self, wants, result)
+  claim (result is none) == @queue.is_empty()
+  claim terminates
+  claim never panics
+
   while not @queue.is_empty() {
     decreases @queue.count()
 
-    if @next_in_round(wants) is some((rank, _)) { return Subscription { rank } }
+    if @next_in_round(wants) is some(rank) { return Subscription { rank } }
     @drop_first()
   }
 
   none
 }
 
-// Returns who is due next in a round that has begun. If nobody is, it drops that round's event.
-inline fn State.continue_round(edit self, wants: fn(Listener, Event) -> Bool) -> Invitation? {
-  if @last_called is none { return none }
-  next = @next_in_round(wants)
-  if next is none { @drop_first() }
-  next
+// No delivery is lost or made up, and one that's found is the first.
+pub spec fn State.is_after_search(
+  self,
+  before: State<Event, Listener, Topic>,
+  wants: fn(Listener, Event) -> Bool,
+  found: Subscription?,
+) -> Bool {
+  (every call: Call { @is_due(call, wants) == before.is_due(call, wants) })
+    and (if found is some(subscription) {
+      @is_next(Call { round: @round(), subscription }, wants) and @can_begin(subscription)
+    })
+    and @round() >= before.round()
+    and @keeps_later_turns(before)
+    and @keeps_subscribers(before)
 }
 
 fn State.drop_first(edit self) {
+  claim old @queue.is_empty() or @round() == old @round() + 1
+  claim not @has_round_begun() and @holds_current_event()
+  claim every i in 0..@queue.count() { identical(@queue.at(i), (old @queue).at(i + 1)) }
+  claim never panics
+  claim terminates
+
   spec before = self
   _ = @queue.pop()
   @last_called = none
@@ -628,22 +639,20 @@ fn State.drop_first(edit self) {
   prove every i in 0..@queue.count() { before.holds_event(i + 1) and @holds_event(i) }
 }
 
-fn State.next_in_round(self, wants: fn(Listener, Event) -> Bool) -> Invitation? {
-  claim if result is some((rank, _)) { @is_due_now(rank, wants) }
+fn State.next_in_round(self, wants: fn(Listener, Event) -> Bool) -> Rank? {
+  claim if result is some(rank) { @is_due_now(rank, wants) }
   claim every subscription: Subscription {
-    if @is_due_now(subscription.rank, wants) {
-      result is some((rank, _)) and rank <= subscription.rank
-    }
+    if @is_due_now(subscription.rank, wants) { result is some(rank) and rank <= subscription.rank }
   }
 
   queued = try @queue.first()
-  queued.next_due(@subscribers, @followers, wants, @invited, after: @last_called)
+  queued.next_due(@subscribers, @followers, wants, @invited, after: @last_called)?.0
 }
 
 // Returns the first listener after a rank that has a turn at this event, and wants it. It goes
 // through the general listeners and the followers together, so nobody is asked ahead of its turn. A
 // general listener needs no invitation, so it's returned with a position of 0.
-inline fn Queued.next_due<Event: Owned, Topic: Key + Copy, Listener: Owned>(
+fn Queued.next_due<Event: Owned, Topic: Key + Copy, Listener: Owned>(
   self,
   subscribers: Roster<Subscriber<Listener>>,
   followers: Followers<Topic>,
@@ -651,24 +660,112 @@ inline fn Queued.next_due<Event: Owned, Topic: Key + Copy, Listener: Owned>(
   invited: [Invitation],
   after: Rank?,
 ) -> Invitation? {
+  spec is_listed = subscribers.is_valid()
+    and invited.is_sorted()
+    and @is_covered_by(invited, followers)
+    and every it in invited { not subscribers.general.has(it.0) }
+
+  claim if subscribers.is_valid() and result is some((rank, _)) {
+    @is_due_to(rank, subscribers, followers, wants)
+  }
+
+  claim if subscribers.is_valid() and invited.is_sorted() and result is some((rank, _)) {
+    is_between(rank, after, none)
+  }
+
+  claim every other: Rank {
+    if is_listed
+        and is_between(other, after, none)
+        and @is_due_to(other, subscribers, followers, wants) {
+      result is some((rank, _)) and rank <= other
+    }
+  }
+
   event = try @event  // An Emitter is proved to hold it, as it does every listener.
-  var passed = after, declined: Rank? = none
+  var passed = after, has_declined = false
   start = if after is some(last) { invited.partition_point(it => it.0 <= last) } else { 0 }
+  prove every i in 0..invited.size {
+    if invited.is_sorted() { (i >= start) == is_between(invited[i].0, after, none) }
+  }
+
+  prove every other: Rank {
+    if @topics is some(topics) and @reaches(other, followers) {
+      any position in 0..topics.size { @honors((other, position), followers) }
+    }
+  }
+
+  prove every other: Rank {
+    if is_listed and @reaches(other, followers) {
+      any i in 0..invited.size { invited[i].0 == other and @honors(invited[i], followers) }
+    }
+  }
+
   for at in start..invited.size {
+    invariant passed == if at == start { after } else { some(invited[at - 1].0) }
+    invariant if has_declined {
+      passed is some(rank) and not is_willing(subscribers.topical.get(rank), wants, event)
+    }
+
+    invariant every other: Rank {
+      if is_listed
+          and subscribers.general.has(other)
+          and is_between(other, after, none)
+          and @is_due_to(other, subscribers, followers, wants) {
+        is_between(other, passed, none)
+      }
+    }
+
+    invariant every i in start..at {
+      not (@honors(invited[i], followers)
+        and is_willing(subscribers.topical.get(invited[i].0), wants, event))
+    }
+
     (rank, _) = invited[at]
-    if rank == declined { continue }  // It may have more invitations, but it has only one turn.
-    general = first_willing(subscribers.general, wants, event, @audience, passed, rank)
-    if general is some(found) { return (found, 0) }
-    passed = rank
-    if not @honors(invited[at], followers) { continue }
+    prove every i in at..invited.size {
+      if invited.is_sorted() { rank <= invited[i].0 }
+    }
+
+    prove every other: Rank {
+      if is_listed
+          and not subscribers.general.has(other)
+          and is_between(other, after, none)
+          and @is_due_to(other, subscribers, followers, wants) {
+        rank <= other
+      }
+    }
+
+    if rank != passed {
+      general = first_willing(subscribers.general, wants, event, @audience, passed, rank)
+      if general is some(found) { return (found, 0) }
+      (passed, has_declined) = (rank, false)
+    }
+
+    // A follower may have several invitations, but it's asked only once.
+    if has_declined or not @honors(invited[at], followers) { continue }
     if subscribers.topical.get(rank)?.listener is some(listener) and wants(listener, event) {
       return invited[at]
     }
 
-    declined = rank
+    has_declined = true
+  }
+
+  prove every other: Rank {
+    if is_listed
+        and is_between(other, after, none)
+        and @is_due_to(other, subscribers, followers, wants) {
+      subscribers.general.has(other)
+    }
   }
 
   (try first_willing(subscribers.general, wants, event, @audience, passed, none), 0)
+}
+
+spec fn is_willing<Event: Owned, Listener: Owned>(
+  subscriber: Subscriber<Listener>?,
+  wants: fn(Listener, Event) -> Bool,
+  event: Event,
+) -> Bool {
+  subscriber?.listener is some(listener) and wants(listener, event)
 }
 
 // This is given only what it searches, since State's claims would swamp the proof of its loop.
@@ -730,17 +827,19 @@ pub fn State.begin_delivery(edit self, subscription: Subscription) -> Delivery<E
   claim if (old self).holds_current_event() { identical(some(result.event), @current_event()) }
   claim identical(some(result.listener), (old self).subscriber(subscription)?.listener)
 
-  edit queued = @queue.first() else panic("advance finds an event")
+  audience = @queue.first()?.audience else panic("advance finds an event")
   has_had_turn = @last_called is some(rank) and subscription.rank <= rank
-  if has_had_turn or subscription.rank.1 >= queued.audience { panic("advance finds a turn") }
+  if has_had_turn or subscription.rank.1 >= audience { panic("advance finds a turn") }
 
-  event = queued.event.take() else panic("deliveries don't overlap")
-  @last_called = subscription.rank
   (listener, once) =
     lend_listener(edit @subscribers, subscription.rank) else panic("advance finds a listener")
 
   // This comes before the call, so that nothing the handler does can lead to a second one.
   if once { _ = @unsubscribe(subscription) }
+
+  edit queued = @queue.first() else panic("unsubscribing keeps the queue")
+  event = queued.event.take() else panic("deliveries don't overlap")
+  @last_called = subscription.rank
   @history = proof_only(History { ..@history, calls: @history.calls + [call] })
   Delivery { subscription, listener, event }
 }
@@ -962,6 +1061,20 @@ spec fn Queued.reaches(self, rank: Rank, followers: Followers<Topic>) -> Bool {
   @topics is some(topics) and followers.has_followed_any(rank, topics, @audience)
 }
 
+// Whether a listener has a turn at this event and wants it, supposing that its round hasn't begun.
+spec fn Queued.is_due_to<Event: Owned, Topic: Key + Copy, Listener: Owned>(
+  self,
+  rank: Rank,
+  subscribers: Roster<Subscriber<Listener>>,
+  followers: Followers<Topic>,
+  wants: fn(Listener, Event) -> Bool,
+) -> Bool {
+  (if subscribers.general.has(rank) { rank.1 < @audience } else { @reaches(rank, followers) })
+    and subscribers.get(rank)?.listener is some(listener)
+    and @event is some(event)
+    and wants(listener, event)
+}
+
 spec fn Queued.is_covered_by(self, invited: [Invitation], followers: Followers<Topic>) -> Bool {
   every invitation: Invitation {
     if @honors(invitation, followers) { invited.has(invitation) }
@@ -979,6 +1092,13 @@ pub spec fn State.is_due(self, call: Call, wants: fn(Listener, Event) -> Bool) -
 
 spec fn State.is_due_now(self, rank: Rank, wants: fn(Listener, Event) -> Bool) -> Bool {
   @is_due(Call { round: @round(), subscription: Subscription { rank } }, wants)
+}
+
+// Whether the event at a position in the queue has a delivery due.
+spec fn State.has_due_at(self, position: Int, wants: fn(Listener, Event) -> Bool) -> Bool {
+  any subscription: Subscription {
+    @is_due(Call { round: @round() + position, subscription }, wants)
+  }
 }
 
 spec fn is_between(rank: Rank, after: Rank?, before: Rank?) -> Bool {
@@ -1094,6 +1214,19 @@ pub spec fn State.keeps_turns(self, before: State<Event, Listener, Topic>) -> Bo
   every call: Call {
     @is_waiting(call) == (before.is_waiting(call) and @is_subscribed(call.subscription))
   }
+}
+
+// Whether the events that are still queued have the same turns, by the same topics. A turn is kept
+// even if it isn't wanted now, since its listener may change.
+pub spec fn State.keeps_later_turns(self, before: State<Event, Listener, Topic>) -> Bool {
+  (every call: Call {
+    if call.round >= @round() { @is_waiting(call) == before.is_waiting(call) }
+  })
+    and every call: Call, topic: Topic {
+      if call.round >= @round() {
+        @is_waiting_on(call, topic) == before.is_waiting_on(call, topic)
+      }
+    }
 }
 
 // Whether each topic still brings the same turns to those who still follow it, and no others. So a
