@@ -63,3 +63,16 @@ test "a pause with no call drops a begun event once its round has nothing more d
   bus.unsubscribe(second)
   expect heard(edit bus, limit: 0) == "[] paused, 2 queued"
 }
+
+test "a pause finds an event that has come to be wanted ahead of the one that was due" {
+  var bus = Bus.new(wants)
+  bus.subscribe(Guard {}, topics: ["hall"])
+  porter = bus.subscribe(Guard {}, topics: ["gate"])
+  bus.emit(:noise, topics: ["hall"])
+  bus.emit(:tick, topics: ["gate"])
+  expect heard(edit bus, limit: 0) == "[] paused, 2 queued"
+  bus.leave(porter, "gate")
+  bus.emit(:wake, topics: ["hall"], urgent: true)
+  expect heard(edit bus, limit: 1) == "[wake] paused, 2 queued"
+  expect heard(edit bus) == "[noise] finished, 0 queued"
+}
