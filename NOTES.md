@@ -12,7 +12,7 @@ None.
 6. A listener is never called after it's unsubscribed or its scope has ended, even midway through a round. However a subscription ends, it leaves all its topics.
 7. A one-shot listener is called at most once.
 8. A dispatch never makes more deliveries than its limit, and resuming gives the same sequence as never pausing, with topics too.
-9. A round doesn't go past listeners that follow only other topics, except for one that left after the event's followers were listed, which is when it first reached the front of the queue, or a pause looked at it. The round itself goes past such a leaver once, and rule 15 says when pauses do. Following, leaving and unsubscribing don't go through other listeners or the queue, and emitting doesn't go through the queue.
+9. A round doesn't go past listeners that follow only other topics, except once for one that left after the event first reached the front of the queue. A pause may also go past one that left after the event reached the front or a pause first looked at it, but only as rule 15 allows. Following, leaving and unsubscribing don't go through other listeners or the queue, and emitting doesn't go through the queue.
 10. A topic with no followers and no queued events takes no memory. The memory that's kept for a topic, a subscription or a scope is in proportion to what it has now. Only tables that the whole emitter shares may keep their room.
 11. An urgent event is heard before the ordinary events that are waiting. An event is waiting until its round begins, with its first call of a listener.
 12. Urgent events keep their order of emission among themselves, and so do ordinary ones.

@@ -365,6 +365,7 @@ internal fn Emitter.pause(edit self) -> Bool {
   false
 }
 
+// Returns whether any delivery is due, and moves the bookmarks on.
 internal fn Emitter.look_ahead(edit self) -> Bool {
   spec before = old @core.state
 
@@ -397,6 +398,7 @@ internal fn Core.deliver<Event: Owned, Listener: Owned, Topic: Key + Copy, E>(
     fail e
   }
 
+  // The event that goes back is still that of the current round.
   prove identical(context.event, some(delivery.event))
   prove identical(context.state.current_event(), some(delivery.event))
   @spare = replace(edit @state, take_back(context, delivery))

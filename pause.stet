@@ -41,7 +41,6 @@ pub fn State.resume_round(
   if round != @queue.popped_count() or turn.0 <= last { return false }
   queued = @queue.first() else panic("a round that has begun has its event")
   found = queued.next_due_from(@subscribers, @followers, wants, @invited, turn) else return false
-  prove @is_due_now(found.0, wants)
   bookmarks.round = (round, found)
   true
 }
@@ -110,11 +109,6 @@ fn State.search_lane(
   if bookmark.number -% lane.first_number < 0 { bookmark = Bookmark { number: lane.first_number } }
   for index in bookmark.number -% lane.first_number..lane.size {
     invariant if old saved is none { bookmark.turn is none and bookmark.invited is none }
-    invariant every call: Call {
-      if old saved is none and 0 <= call.round - @round() - lane.start < index {
-        not @is_due(call, wants)
-      }
-    }
 
     if @search_event(lane.start + index, wants, edit bookmark) {
       saved = bookmark

@@ -660,6 +660,7 @@ fn Queued.next_due<Event: Owned, Topic: Key + Copy, Listener: Owned>(
   invited: [Invitation],
   after: Rank?,
 ) -> Invitation? {
+  // What it finds is due whatever list it's given, and is the first if that leaves nobody out.
   spec is_listed = subscribers.is_valid()
     and invited.is_sorted()
     and @is_covered_by(invited, followers)
@@ -688,6 +689,7 @@ fn Queued.next_due<Event: Owned, Topic: Key + Copy, Listener: Owned>(
     if invited.is_sorted() { (i >= start) == is_between(invited[i].0, after, none) }
   }
 
+  // A follower with a turn has an invitation that still stands, and it's in the list.
   prove every other: Rank {
     if @topics is some(topics) and @reaches(other, followers) {
       any position in 0..topics.size { @honors((other, position), followers) }
@@ -721,6 +723,8 @@ fn Queued.next_due<Event: Owned, Topic: Key + Copy, Listener: Owned>(
     }
 
     (rank, _) = invited[at]
+
+    // No earlier follower is due, so a general listener that's found ahead of this one is first.
     prove every i in at..invited.size {
       if invited.is_sorted() { rank <= invited[i].0 }
     }
@@ -747,14 +751,6 @@ fn Queued.next_due<Event: Owned, Topic: Key + Copy, Listener: Owned>(
     }
 
     has_declined = true
-  }
-
-  prove every other: Rank {
-    if is_listed
-        and is_between(other, after, none)
-        and @is_due_to(other, subscribers, followers, wants) {
-      subscribers.general.has(other)
-    }
   }
 
   (try first_willing(subscribers.general, wants, event, @audience, passed, none), 0)
