@@ -4,30 +4,20 @@
 import emitter { Context, Emitter, Scope, ScopeEnded, Subscription }
 import sim
 import tasks
+import ./helpers { heard, heard_at_most, heard_at_most_with, heard_with }
 
 // In these tests an event is a number, and a listener is a name with the events that it wants.
 data Named { name: Text, only: Int? = none }
+
+Named is Shown {
+  fn text(self) -> Text { @name }
+}
 
 type Bus = Emitter<Int, Named>
 
 fn wants(listener: Named, event: Int) -> Bool { listener.only is none or listener.only == event }
 
 fn named(name: Str) -> Named { Named { name } }
-
-// Dispatches, and returns the deliveries, as in "a1 b1".
-fn heard_with(edit bus: Bus, react: fn(Str, Int, edit Context<Int, Named>)) -> Text {
-  var log = List<Text>()
-  bus.dispatch((edit listener, event, edit context) => {
-    log.push("{listener.name}{event}")
-    react(listener.name, event, edit context)
-  })
-
-  log.join(" ")
-}
-
-fn heard(edit bus: Bus) -> Text {
-  heard_with(edit bus, (_, _, edit _context) => {})
-}
 
 test "a higher priority goes first, and equal ones go in subscription order" {
   var bus = Bus.new(wants)
@@ -48,8 +38,8 @@ test "a nested emission waits for the round, and for the events that were queued
   bus.subscribe(named("b"))
   bus.emit(1)
   bus.emit(2)
-  log = heard_with(edit bus, (name, event, edit context) => {
-    if name == "a" and event == 1 { context.emit(3) }
+  log = heard_with(edit bus, (edit listener, event, edit context) => {
+    if listener.name == "a" and event == 1 { context.emit(3) }
   })
 
   expect log == "a1 b1 a2 b2 a3 b3"
@@ -109,8 +99,8 @@ test "unsubscribing midway through a round takes effect at once, and skips nobod
   bus.emit(1)
   bus.emit(2)
   target = each(0..3)
-  log = heard_with(edit bus, (name, event, edit context) => {
-    if name == "b" and event == 1 {
+  log = heard_with(edit bus, (edit listener, event, edit context) => {
+    if listener.name == "b" and event == 1 {
       expect context.is_subscribed(subscriptions[target])
       expect context.unsubscribe(subscriptions[target])
       expect not context.is_subscribed(subscriptions[target])
@@ -125,7 +115,7 @@ test "a listener that a handler subscribes hears only what's emitted after that"
   bus.subscribe(named("a"))
   bus.emit(1)
   bus.emit(2)
-  log = heard_with(edit bus, (_, event, edit context) => {
+  log = heard_with(edit bus, (edit _listener, event, edit context) => {
     if event == 1 {
       context.emit(3)
       context.subscribe(named("late"), priority: -1)
@@ -142,8 +132,8 @@ test "a one-shot listener is called once, even if it emits the event again" {
   bus.subscribe(named("a"), once: true)
   bus.subscribe(named("b"))
   bus.emit(1)
-  log = heard_with(edit bus, (name, event, edit context) => {
-    if name == "a" {
+  log = heard_with(edit bus, (edit listener, event, edit context) => {
+    if listener.name == "a" {
       expect not context.is_subscribed(context.subscription)
       context.emit(event)
     }
@@ -164,8 +154,8 @@ test "a one-shot listener that subscribes again doesn't get the same event twice
   var bus = Bus.new(wants)
   bus.subscribe(named("a"), once: true)
   bus.emit(1)
-  log = heard_with(edit bus, (name, event, edit context) => {
-    context.subscribe(named(name), once: true)
+  log = heard_with(edit bus, (edit listener, event, edit context) => {
+    context.subscribe(named(listener.name), once: true)
     if event < 3 { context.emit(event + 1) }
   })
 
@@ -193,8 +183,8 @@ test "a handler can end its own scope midway through a round, and open another" 
   bus.subscribe_in(level, named("b"))
   bus.subscribe(named("c"))
   bus.emit(1)
-  log = heard_with(edit bus, (name, _, edit context) => {
-    if name == "a" {
+  log = heard_with(edit bus, (edit listener, _, edit context) => {
+    if listener.name == "a" {
       expect context.is_open(level)
       expect context.end_scope(level) and not context.is_open(level)
       expect context.subscribe_in(level, named("x")) fails ScopeEnded {}
@@ -249,15 +239,9 @@ test "subscriptions and scopes print alike only if they're equal, even from two 
   expect Set.of(notices.map(notice => "{notice}")).size == Set.of(notices).size
 }
 
-// Makes up to `limit` deliveries of a cascade that never ends, since "a" emits the next number.
-fn cascade(edit bus: Bus, limit: Size) -> Text {
-  var log = List<Text>()
-  outcome = bus.dispatch_at_most(limit, (edit listener, event, edit context) => {
-    log.push("{listener.name}{event}")
-    if listener.name == "a" { context.emit(event + 1) }
-  })
-
-  "{log.join(" ")} ({outcome.name})"
+// A cascade that never ends, since "a" emits the next number.
+fn cascade(edit listener: Named, event: Int, edit context: Context<Int, Named>) {
+  if listener.name == "a" { context.emit(event + 1) }
 }
 
 test "a limit pauses an endless cascade, even midway through a round" {
@@ -265,18 +249,18 @@ test "a limit pauses an endless cascade, even midway through a round" {
   bus.subscribe(named("a"))
   bus.subscribe(named("b"))
   bus.emit(1)
-  expect cascade(edit bus, 0) == " (paused)"
-  expect cascade(edit bus, 3) == "a1 b1 a2 (paused)"
+  expect heard_at_most_with(edit bus, 0, cascade) == "(paused)"
+  expect heard_at_most_with(edit bus, 3, cascade) == "a1 b1 a2 (paused)"
   expect bus.queued_count() == 2
-  expect cascade(edit bus, 3) == "b2 a3 b3 (paused)"
+  expect heard_at_most_with(edit bus, 3, cascade) == "b2 a3 b3 (paused)"
 }
 
 test "a dispatch has finished if nobody wants what's left, even at its limit" {
   var bus = Bus.new(wants)
-  expect cascade(edit bus, 0) == " (finished)"
+  expect heard_at_most(edit bus, 0) == "(finished)"
   bus.subscribe(Named { name: "b", only: 1 })
   for event in [2, 1, 2] { bus.emit(event) }
-  expect cascade(edit bus, 1) == "b1 (finished)"
+  expect heard_at_most(edit bus, 1) == "b1 (finished)"
   expect bus.queued_count() == 0
 }
 
@@ -286,11 +270,11 @@ test "changes during a pause work as they do in a handler" {
   next = bus.subscribe(named("c"), once: true)
   bus.subscribe(named("d"))
   bus.emit(1)
-  expect cascade(edit bus, 1) == "b1 (paused)"
+  expect heard_at_most(edit bus, 1) == "b1 (paused)"
   expect bus.unsubscribe(next)
   bus.subscribe(named("e"))
   bus.emit(2)
-  expect cascade(edit bus, 9) == "d1 b2 d2 e2 (finished)"
+  expect heard_at_most(edit bus, 9) == "d1 b2 d2 e2 (finished)"
 }
 
 test "a copy of a paused emitter carries on by itself" {
@@ -298,10 +282,10 @@ test "a copy of a paused emitter carries on by itself" {
   bus.subscribe(named("a"))
   bus.subscribe(named("b"), once: true)
   bus.emit(1)
-  expect cascade(edit bus, 1) == "a1 (paused)"
+  expect heard_at_most_with(edit bus, 1, cascade) == "a1 (paused)"
   var snapshot = copy bus
-  expect cascade(edit bus, 3) == "b1 a2 a3 (paused)"
-  expect cascade(edit snapshot, 3) == "b1 a2 a3 (paused)"
+  expect heard_at_most_with(edit bus, 3, cascade) == "b1 a2 a3 (paused)"
+  expect heard_at_most_with(edit snapshot, 3, cascade) == "b1 a2 a3 (paused)"
 }
 
 data Broken { event: Int }

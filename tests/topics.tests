@@ -1,10 +1,15 @@
 // Examples of topics, through the public interface. The numbered cases are the owner's.
 
-import emitter { Context, Emitter, Scope, Subscription }
+import emitter { Emitter, Scope, Subscription }
+import ./helpers { heard, heard_at_most, heard_with }
 
 // An event is a number. It's a mistake to ask a listener that's `:never_asked` what it wants.
 type Taste = everything | even_numbers | never_asked
 data Named { name: Text, taste: Taste }
+
+Named is Shown {
+  fn text(self) -> Text { @name }
+}
 
 type Bus = Emitter<Int, Named, Text>
 
@@ -17,30 +22,6 @@ fn wants(listener: Named, event: Int) -> Bool {
 }
 
 fn named(name: Str, taste: Taste = :everything) -> Named { Named { name, taste } }
-
-// Dispatches, and returns the deliveries, as in "A1 B1".
-fn heard_with(edit bus: Bus, react: fn(Str, Int, edit Context<Int, Named, Text>)) -> Text {
-  var log = List<Text>()
-  bus.dispatch((edit listener, event, edit context) => {
-    log.push("{listener.name}{event}")
-    react(listener.name, event, edit context)
-  })
-
-  log.join(" ")
-}
-
-fn heard(edit bus: Bus) -> Text {
-  heard_with(edit bus, (_, _, edit _context) => {})
-}
-
-fn hear_one(edit bus: Bus) -> Text {
-  var log = ""
-  outcome = bus.dispatch_at_most(1, (edit listener, event, edit _context) => {
-    log.add("{listener.name}{event}")
-  })
-
-  "{log} ({outcome.name})"
-}
 
 // Subscribes A to F, and returns the subscriptions of A and D.
 fn subscribe_six(edit bus: Bus) -> (Subscription, Subscription) {
@@ -66,7 +47,7 @@ test "case 2: a round with topics can pause after every call" {
   _ = subscribe_six(edit bus)
   bus.emit(1, topics: ["hero", "orc", "hero"])
   for expected in ["C1 (paused)", "A1 (paused)", "B1 (paused)", "E1 (finished)"] {
-    expect hear_one(edit bus) == expected
+    expect heard_at_most(edit bus, 1) == expected
   }
 }
 
@@ -74,10 +55,10 @@ test "case 2: leaving during a pause takes a turn away, and following doesn't gi
   var bus = Bus.new(wants)
   (a, d) = subscribe_six(edit bus)
   bus.emit(1, topics: ["hero", "orc", "hero"])
-  expect hear_one(edit bus) == "C1 (paused)"
+  expect heard_at_most(edit bus, 1) == "C1 (paused)"
   expect bus.leave(a, "orc") and bus.follow(d, "hero")
-  expect hear_one(edit bus) == "B1 (paused)"
-  expect hear_one(edit bus) == "E1 (finished)"
+  expect heard_at_most(edit bus, 1) == "B1 (paused)"
+  expect heard_at_most(edit bus, 1) == "E1 (finished)"
 }
 
 test "case 3: following counts only for later events, and following again loses nothing" {
@@ -108,8 +89,8 @@ test "case 5: a handler changes topics midway through a round" {
   m = bus.subscribe(named("M"), topics: ["a", "b"])
   n = bus.subscribe(named("N"), topics: ["a"])
   bus.emit(1, topics: ["a", "b"])
-  log = heard_with(edit bus, (name, event, edit context) => {
-    if name == "G" and event == 1 {
+  log = heard_with(edit bus, (edit listener, event, edit context) => {
+    if listener.name == "G" and event == 1 {
       expect context.leave(m, "a") and context.leave(n, "a") and not context.follow(g, "a")
       context.emit(2, topics: ["a"])
       context.emit(3, topics: ["b"])
@@ -128,7 +109,7 @@ test "case 6: a one-shot has left its topics by the time that it's called" {
   bus.emit(3, topics: ["a"])
   bus.emit(4, topics: ["a", "c"])
   bus.emit(6, topics: ["c"])
-  log = heard_with(edit bus, (_, _, edit context) => {
+  log = heard_with(edit bus, (edit _listener, _, edit context) => {
     expect context.follower_count("a") == 0 and context.follower_count("c") == 0
     expect not context.follow(o, "b")
   })
@@ -165,7 +146,7 @@ test "a listener that leaves its last topic hears nothing until it follows anoth
   scope = bus.open_scope()
   walker = bus.subscribe_in(scope, named("W"), topics: ["hall"])
   for event in 1..=2 { bus.emit(event, topics: ["hall"]) }
-  log = heard_with(edit bus, (_, _, edit context) => {
+  log = heard_with(edit bus, (edit _listener, _, edit context) => {
     expect context.leave(context.subscription, "hall")
     expect not context.is_following(context.subscription, "hall")
     context.emit(3)
@@ -192,7 +173,7 @@ test "nobody is asked ahead of its turn, which an earlier handler may take away"
   ]
 
   bus.emit(1, topics: ["b", "a"])
-  log = heard_with(edit bus, (_, _, edit context) => {
+  log = heard_with(edit bus, (edit _listener, _, edit context) => {
     for subscription in later { context.unsubscribe(subscription) }
   })
 

@@ -1,37 +1,14 @@
 // Examples of urgent events, through the public interface. The numbered cases are the owner's, and
 // case 8 is in test/large.stet.
 
-import emitter { Context, Emitter }
+import emitter { Emitter }
+import ./helpers { heard, heard_at_most, heard_with }
 
 type Bus = Emitter<Int, Text, Text>
 
 data GaveUp {}
 
 fn wants_all(_listener: Text, _event: Int) -> Bool { true }
-
-// Dispatches, and returns the deliveries, as in "A1 B1".
-fn heard_with(edit bus: Bus, react: fn(Str, Int, edit Context<Int, Text, Text>)) -> Text {
-  var log = List<Text>()
-  bus.dispatch((edit listener, event, edit context) => {
-    log.push("{listener}{event}")
-    react(listener, event, edit context)
-  })
-
-  log.join(" ")
-}
-
-fn heard(edit bus: Bus) -> Text {
-  heard_with(edit bus, (_, _, edit _context) => {})
-}
-
-fn hear_one(edit bus: Bus) -> Text {
-  var log = ""
-  outcome = bus.dispatch_at_most(1, (edit listener, event, edit _context) => {
-    log.add("{listener}{event}")
-  })
-
-  "{log} ({outcome.name})"
-}
 
 fn with_listeners(names: [Str]) -> Bus {
   var bus = Bus.new(wants_all)
@@ -90,7 +67,7 @@ test "case 6: a handler emits urgent events" {
   var bus = with_listeners(["A"])
   bus.emit(1)
   bus.emit(2)
-  log = heard_with(edit bus, (_, event, edit context) => {
+  log = heard_with(edit bus, (edit _listener, event, edit context) => {
     if event == 1 {
       context.emit(3)
       context.emit(4, urgent: true)
@@ -109,7 +86,7 @@ test "case 7: an urgent event's calls count toward a limit" {
   bus.emit(2, urgent: true)
   bus.emit(3, urgent: true)
   for expected in ["A2 (paused)", "A3 (paused)", "A1 (finished)"] {
-    expect hear_one(edit bus) == expected
+    expect heard_at_most(edit bus, 1) == expected
   }
 }
 
@@ -118,8 +95,8 @@ test "a handler's urgent event waits for the rest of the round" {
   bus.subscribe("H", topics: ["hall"])
   bus.emit(1, topics: ["hall"])
   bus.emit(2)
-  log = heard_with(edit bus, (name, event, edit context) => {
-    if name == "A" and event == 1 { context.emit(3, urgent: true) }
+  log = heard_with(edit bus, (edit listener, event, edit context) => {
+    if listener == "A" and event == 1 { context.emit(3, urgent: true) }
   })
 
   expect log == "A1 B1 H1 A3 B3 A2 B2"
@@ -129,7 +106,7 @@ test "an urgent event waits for a round that was paused midway" {
   var bus = with_listeners(["A", "B"])
   bus.emit(1)
   bus.emit(2)
-  expect hear_one(edit bus) == "A1 (paused)"
+  expect heard_at_most(edit bus, 1) == "A1 (paused)"
   bus.emit(3, urgent: true)
   expect heard(edit bus) == "B1 A3 B3 A2 B2"
 }
@@ -147,7 +124,7 @@ test "in a pause between rounds, an urgent event passes the one that was due nex
   var bus = with_listeners(["A"])
   bus.emit(1)
   bus.emit(2)
-  expect hear_one(edit bus) == "A1 (paused)"
+  expect heard_at_most(edit bus, 1) == "A1 (paused)"
   bus.emit(3, urgent: true)
   expect heard(edit bus) == "A3 A2"
 }
@@ -159,7 +136,7 @@ test "an event that's passed twice loses the followers that leave meanwhile, and
   rat = bus.subscribe("R", topics: ["cellar"])
   bus.emit(1, topics: ["hall"])
   bus.emit(2, topics: ["cellar"], urgent: true)
-  expect hear_one(edit bus) == "R2 (paused)"
+  expect heard_at_most(edit bus, 1) == "R2 (paused)"
   bus.emit(3, topics: ["cellar"], urgent: true)
   expect bus.leave(orc, "hall") and bus.follow(orc, "hall") and bus.follow(rat, "hall")
   bus.emit(4, topics: ["hall"])
