@@ -1,12 +1,12 @@
 const first: Rank = (-1, 0)
 const second: Rank = (-1, 1)
-const urgent: Rank = (-6, 2)
+const high_priority: Rank = (-6, 2)
 
 test "the followers of several topics are invited in order, by each topic, without latecomers" {
   var followers = Followers<Char>.new()
   for (rank, topic, time) in [
     (second, 'a', 1),
-    (urgent, 'b', 2),
+    (high_priority, 'b', 2),
     (second, 'b', 3),
     (first, 'a', 4),
   ] {
@@ -14,11 +14,11 @@ test "the followers of several topics are invited in order, by each topic, witho
   }
 
   all = ['a', 'b', 'c']
-  expect followers.invitations(all, 5) == [(urgent, 1), (first, 0), (second, 0), (second, 1)]
-  expect followers.invitations(all, 4) == [(urgent, 1), (second, 0), (second, 1)]
-  expect followers.invitations(['b'], 3) == [(urgent, 0)]
+  expect followers.invitations(all, 5) == [(high_priority, 1), (first, 0), (second, 0), (second, 1)]
+  expect followers.invitations(all, 4) == [(high_priority, 1), (second, 0), (second, 1)]
+  expect followers.invitations(['b'], 3) == [(high_priority, 0)]
 
-  invitation = (each(first, second, urgent), each(0..3))
+  invitation = (each(first, second, high_priority), each(0..3))
   time = each(0..6)
   topics = all.first_items(each(0..4))
   expect followers.honors(invitation, topics, time)

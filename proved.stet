@@ -10,9 +10,9 @@ pub type Listener = List<Int>
 pub type Topic = Int
 
 pub type Action =
-  | emit(Int, List<Topic>, Bool)
-  | subscribe(Listener, Int, Bool, List<Topic>?)
-  | subscribe_in(Scope, Listener, Int, Bool, List<Topic>?)
+  | emit(event: Int, topics: List<Topic>, urgent: Bool)
+  | subscribe(listener: Listener, priority: Int, once: Bool, topics: List<Topic>?)
+  | subscribe_in(scope: Scope, listener: Listener, priority: Int, once: Bool, topics: List<Topic>?)
   | unsubscribe(Subscription)
   | follow(Subscription, Topic)
   | leave(Subscription, Topic)

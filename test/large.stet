@@ -60,7 +60,7 @@ fn burst_from_a_handler() -> Bool {
   is_in_order and next == size
 }
 
-// The owner's case 8 for urgent events. The even numbers arrive in order, and then the odd ones.
+// The even numbers are urgent, so they arrive in order, and then the odd ones do.
 fn half_urgent() -> Bool {
   var bus = Bus.new(wants_all)
   bus.subscribe(0)

@@ -19,7 +19,7 @@ fn expect_dispatch(edit bus: Bus, limit: Size, listeners: [Int], outcome: Outcom
 
 type Crowd = leaves | declines | unsubscribes
 
-// The owner's case 6. Only the last listener wants the event for the hall.
+// Only the last listener wants the event for the hall, and an urgent one passes it in each frame.
 fn behind_listeners(others: Crowd, pauses: Int) -> Duration {
   start = usage.so_far().time
   var bus = Bus.new(wants_own)
@@ -42,7 +42,7 @@ fn behind_listeners(others: Crowd, pauses: Int) -> Duration {
   usage.so_far().time - start
 }
 
-// The owner's case 7.
+// Only the last event is wanted, and an urgent one passes them all in each frame.
 fn behind_events(pauses: Int) -> Duration {
   start = usage.so_far().time
   var bus = Bus.new(wants_own)

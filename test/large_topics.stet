@@ -21,7 +21,7 @@ fn drain(edit bus: Bus) -> Int {
   calls
 }
 
-// The first half of the owner's case 8. Each event goes to its monster, and then to the logger.
+// Each event goes to its monster, and then to the logger.
 fn an_event_for_each() -> Bool {
   var bus = Bus.new(wants_all)
   for n in 0..monsters { bus.subscribe(n, topics: [n]) }
@@ -37,7 +37,7 @@ fn an_event_for_each() -> Bool {
   is_in_order and calls == 2 * monsters
 }
 
-// The second half.
+// Each event subscribes a new monster, which the later rounds mustn't go past.
 fn spawning() -> Bool {
   var bus = Bus.new(wants_all)
   bus.subscribe(spawn, topics: [spawn])

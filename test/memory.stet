@@ -12,7 +12,7 @@ type Bus = Emitter<Int, Int, Int>
 
 fn wants_all(_listener: Int, _event: Int) -> Bool { true }
 
-// The owner's case 4.
+// Each room keeps one resident, so its topic stays in the table after the crowd has gone.
 fn a_crowd_walks_through_rooms() -> Bool {
   var bus = Bus.new(wants_all)
   for room in 0..places { bus.subscribe(room, topics: [room]) }
@@ -28,7 +28,6 @@ fn a_crowd_walks_through_rooms() -> Bool {
     == List.filled(places - 1, 1) + [crowd + 1]
 }
 
-// The first half of case 5.
 fn subscriptions_leave_many_topics() -> Bool {
   var bus = Bus.new(wants_all)
   for n in 0..places {
@@ -40,7 +39,6 @@ fn subscriptions_leave_many_topics() -> Bool {
   bus.subscription_count() == places and bus.follower_count(0) == 0
 }
 
-// The second half.
 fn open_scopes_lose_their_members() -> Bool {
   var bus = Bus.new(wants_all)
   for _ in 0..places {

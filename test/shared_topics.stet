@@ -17,7 +17,7 @@ fn time_to_drain(edit bus: Bus, expected_calls: Int) -> Duration {
   usage.so_far().time - start
 }
 
-// The owner's case 8. Events and followers have 2,001 topics each, and share only -1.
+// Events and followers have 2,001 topics each, and share only -1.
 fn one_in_common(is_first: Bool) -> Duration {
   var bus = Bus.new(wants_all)
   for n in 0..2000 {

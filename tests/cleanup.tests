@@ -54,8 +54,8 @@ test "an urgent event is released after its own round, and one that it passes is
 type Action =
   | emit
   | emit_on_topic
-  | subscribe(Bool)
-  | subscribe_to_topic(Bool)
+  | subscribe(once: Bool)
+  | subscribe_to_topic(once: Bool)
   | subscribe_in_scope
   | replace_scope
   | unsubscribe_self

@@ -17,7 +17,7 @@ data Call { listener: Int, event: Int, earlier_calls: Int }
 data Request { color: Color?, priority: Priority, once: Bool, scope: u16?, topics: List<Topic>? }
 
 type Action =
-  | emit(Color, List<Topic>, Bool)  // The Bool says whether it's urgent.
+  | emit(color: Color, topics: List<Topic>, is_urgent: Bool)
   | subscribe(Request)
   | unsubscribe(u16)
   | follow(u16, Topic)
@@ -369,7 +369,7 @@ fn random_request(edit rng: random.Rng, has_topics: Bool) -> Request {
 
 fn random_emit(edit rng: random.Rng, has_topics: Bool) -> Action {
   topics = if has_topics { random_topics(edit rng) } else { [] }
-  :emit(Color.all[rng.below(2)], topics, rng.below(4) == 0)
+  :emit(Color.all[rng.below(2)], topics, is_urgent: rng.below(4) == 0)
 }
 
 fn random_move(edit rng: random.Rng) -> Action {
@@ -464,7 +464,7 @@ test "an urgent event during a pause gives the same calls as one from the last h
   for action in fickle_listeners(edit rng) { user.act(edit bus, action) }
   for _ in 0..12 { user.act(edit bus, random_emit(edit rng, has_topics: true)) }
   var reactions = fickle_reactions(edit rng, can_fail: false)
-  urgent = Action.emit(Color.all[rng.below(2)], Topic.all.list(), true)
+  urgent = Action.emit(Color.all[rng.below(2)], Topic.all.list(), is_urgent: true)
 
   var paused_bus = copy bus, paused_user = copy user
   if paused_user.dispatch(edit paused_bus, limit, reactions) != "paused" { return }
@@ -484,10 +484,9 @@ test "pausing anywhere gives the same sequence as never pausing" (
 ) {
   var bus = Bus.new(wants), user = User {}
   for request in requests { user.act(edit bus, :subscribe(request)) }
-  for action in actions
-      + [Action.emit(:red, [:hall, :attic], false), Action.emit(:blue, [], false)] {
-    user.act(edit bus, action)
-  }
+  for action in actions { user.act(edit bus, action) }
+  user.act(edit bus, :emit(:red, [:hall, :attic], is_urgent: false))
+  user.act(edit bus, :emit(:blue, [], is_urgent: false))
 
   var paused_bus = copy bus, paused_user = copy user
   for limit in limits {

@@ -1,4 +1,4 @@
-// Examples of what a pause keeps, through the public interface. The numbered cases are the owner's.
+// Examples of what a pause keeps, through the public interface.
 
 import emitter { Context, Emitter }
 import ./helpers { heard_at_most_with }
@@ -19,7 +19,7 @@ fn wake_up(edit guard: Guard, event: Event, edit _context: Context<Event, Guard,
   if event == :wake { guard.is_awake = true }
 }
 
-test "case 1: a pause with no call keeps an event that isn't wanted yet" {
+test "a pause with no call keeps an event that isn't wanted yet" {
   var bus = Bus.new(wants)
   bus.subscribe(Guard {})
   bus.emit(:noise)
@@ -31,7 +31,7 @@ test "case 1: a pause with no call keeps an event that isn't wanted yet" {
   expect bus.queued_count() == 0
 }
 
-test "case 2: a pause keeps the events behind its last call, and not those ahead of it" {
+test "a pause keeps the events behind its last call, and not those ahead of it" {
   var bus = Bus.new(wants)
   bus.subscribe(Guard {}, topics: ["hall"])
   for event in [Event.noise, :step, :noise, :tick] { bus.emit(event, topics: ["hall"]) }
@@ -47,7 +47,7 @@ test "case 2: a pause keeps the events behind its last call, and not those ahead
   expect bus.queued_count() == 0
 }
 
-test "case 3: with nothing more due, a dispatch finishes at its limit and keeps nothing" {
+test "with nothing more due, a dispatch finishes at its limit and keeps nothing" {
   var bus = Bus.new(wants)
   bus.subscribe(Guard {})
   bus.emit(:step)

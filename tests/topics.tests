@@ -1,4 +1,4 @@
-// Examples of topics, through the public interface. The numbered cases are the owner's.
+// Examples of topics, through the public interface.
 
 import emitter { Emitter, Scope, Subscription }
 import ./helpers { heard, heard_at_most, heard_with }
@@ -34,7 +34,7 @@ fn subscribe_six(edit bus: Bus) -> (Subscription, Subscription) {
   (a, d)
 }
 
-test "case 1: general listeners and followers share one round, and nobody else is asked" {
+test "general listeners and followers share one round, and nobody else is asked" {
   var bus = Bus.new(wants)
   _ = subscribe_six(edit bus)
   bus.emit(1, topics: ["hero", "orc", "hero"])
@@ -42,7 +42,7 @@ test "case 1: general listeners and followers share one round, and nobody else i
   expect heard(edit bus) == "C1 A1 B1 E1 B2"
 }
 
-test "case 2: a round with topics can pause after every call" {
+test "a round with topics can pause after every call" {
   var bus = Bus.new(wants)
   _ = subscribe_six(edit bus)
   bus.emit(1, topics: ["hero", "orc", "hero"])
@@ -51,7 +51,7 @@ test "case 2: a round with topics can pause after every call" {
   }
 }
 
-test "case 2: leaving during a pause takes a turn away, and following doesn't give one" {
+test "leaving during a pause takes a turn away, and following doesn't give one" {
   var bus = Bus.new(wants)
   (a, d) = subscribe_six(edit bus)
   bus.emit(1, topics: ["hero", "orc", "hero"])
@@ -61,7 +61,7 @@ test "case 2: leaving during a pause takes a turn away, and following doesn't gi
   expect heard_at_most(edit bus, 1) == "E1 (finished)"
 }
 
-test "case 3: following counts only for later events, and following again loses nothing" {
+test "following counts only for later events, and following again loses nothing" {
   var bus = Bus.new(wants)
   l = bus.subscribe(named("L"), topics: ["hall"])
   bus.emit(1, topics: ["hall"])
@@ -72,7 +72,7 @@ test "case 3: following counts only for later events, and following again loses 
   expect heard(edit bus) == "L1 L3 L4"
 }
 
-test "case 4: a break loses the queued events, but not the place in the order" {
+test "a break loses the queued events, but not the place in the order" {
   var bus = Bus.new(wants)
   l = bus.subscribe(named("L"), topics: ["hall"])
   bus.subscribe(named("M"), topics: ["hall"])
@@ -83,7 +83,7 @@ test "case 4: a break loses the queued events, but not the place in the order" {
   expect heard(edit bus) == "M1 M2 L3 M3"
 }
 
-test "case 5: a handler changes topics midway through a round" {
+test "a follower that leaves midway through a round keeps its turn only by another topic" {
   var bus = Bus.new(wants)
   g = bus.subscribe(named("G"), priority: 9)
   m = bus.subscribe(named("M"), topics: ["a", "b"])
@@ -102,7 +102,7 @@ test "case 5: a handler changes topics midway through a round" {
   expect bus.follower_count("a") == 0 and bus.follower_count("b") == 1
 }
 
-test "case 6: a one-shot has left its topics by the time that it's called" {
+test "a one-shot has left its topics by the time that it's called" {
   var bus = Bus.new(wants)
   o = bus.subscribe(named("O", :even_numbers), once: true, topics: ["a", "c"])
   bus.emit(2, topics: ["b"])
@@ -117,7 +117,7 @@ test "case 6: a one-shot has left its topics by the time that it's called" {
   expect log == "O4"
 }
 
-test "case 7: ending a scope takes its subscriptions off their topics" {
+test "ending a scope takes its subscriptions off their topics" {
   var bus = Bus.new(wants)
   scope = bus.open_scope()
   bus.subscribe_in(scope, named("P"), topics: ["a"])

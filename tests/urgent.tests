@@ -1,5 +1,4 @@
-// Examples of urgent events, through the public interface. The numbered cases are the owner's, and
-// case 8 is in test/large.stet.
+// Examples of urgent events, through the public interface.
 
 import emitter { Emitter }
 import ./helpers { heard, heard_at_most, heard_with }
@@ -16,7 +15,7 @@ fn with_listeners(names: [Str]) -> Bus {
   bus
 }
 
-test "case 1: an urgent event is queued, waits for a dispatch, and then goes first" {
+test "an urgent event is queued, waits for a dispatch, and then goes first" {
   var bus = with_listeners(["A"])
   bus.subscribe("B", priority: 5)
   bus.emit(1)
@@ -26,13 +25,13 @@ test "case 1: an urgent event is queued, waits for a dispatch, and then goes fir
   expect heard(edit bus) == "B3 A3 B1 A1 B2 A2"
 }
 
-test "case 2: each kind of event keeps its order" {
+test "each kind of event keeps its order" {
   var bus = with_listeners(["A"])
   for event in 1..=5 { bus.emit(event, urgent: event is 2 | 4 | 5) }
   expect heard(edit bus) == "A2 A4 A5 A1 A3"
 }
 
-test "case 3: an urgent event goes to its own followers, and so does one that it passes" {
+test "an urgent event goes to its own followers, and so does one that it passes" {
   var bus = Bus.new(wants_all)
   bus.subscribe("H", topics: ["hall"])
   bus.subscribe("C", topics: ["cellar"])
@@ -43,7 +42,7 @@ test "case 3: an urgent event goes to its own followers, and so does one that it
   expect heard(edit bus) == "C2 G2 G3 H1 G1"
 }
 
-test "case 4: who came too late goes by when each event was emitted" {
+test "who came too late goes by when each event was emitted" {
   var bus = Bus.new(wants_all)
   a = bus.subscribe("A", topics: ["hall"])
   bus.emit(1, topics: ["cellar"])
@@ -54,7 +53,7 @@ test "case 4: who came too late goes by when each event was emitted" {
   expect heard(edit bus) == "A3 B3 A2"
 }
 
-test "case 5: an urgent event uses up a one-shot listener" {
+test "an urgent event uses up a one-shot listener" {
   var bus = Bus.new(wants_all)
   bus.subscribe("O", once: true)
   bus.subscribe("A")
@@ -63,7 +62,7 @@ test "case 5: an urgent event uses up a one-shot listener" {
   expect heard(edit bus) == "O2 A2 A1"
 }
 
-test "case 6: a handler emits urgent events" {
+test "urgent events from handlers keep their order, and pass the ordinary ones" {
   var bus = with_listeners(["A"])
   bus.emit(1)
   bus.emit(2)
@@ -80,7 +79,7 @@ test "case 6: a handler emits urgent events" {
   expect log == "A1 A4 A5 A6 A2 A3"
 }
 
-test "case 7: an urgent event's calls count toward a limit" {
+test "an urgent event's calls count toward a limit" {
   var bus = with_listeners(["A"])
   bus.emit(1)
   bus.emit(2, urgent: true)
