@@ -1,6 +1,7 @@
 // Runs the package at a size where any step that's quadratic would take hours, and logs the times.
 
 import emitter { Emitter }
+import ./usage { run }
 
 const size = 1_000_000
 
@@ -90,12 +91,6 @@ fn choosy_listeners() -> Bool {
   var calls = 0
   bus.dispatch((edit _listener, _, edit _context) => calls += 1)
   calls == 1000
-}
-
-fn run<E>(name: Str, passes: fn() -> Bool fails E) fails E {
-  start = Clock.monotonic()
-  if not passes() { panic("a large run gave the wrong result") }
-  Console.print("{name}: {(Clock.monotonic() - start).ms()} ms")
 }
 
 fn main() {

@@ -1,6 +1,7 @@
 // Runs topics at a size where any step that's quadratic would take minutes, and logs the times.
 
 import emitter { Emitter }
+import ./usage { run }
 
 const monsters = 200_000
 const logger = -1
@@ -92,12 +93,6 @@ fn passing_a_crowd() -> Bool {
   }
 
   hits == monsters and drain(edit bus) == monsters
-}
-
-fn run<E>(name: Str, passes: fn() -> Bool fails E) fails E {
-  start = Clock.monotonic()
-  if not passes() { panic("a large run gave the wrong result") }
-  Console.print("{name}: {(Clock.monotonic() - start).ms()} ms")
 }
 
 fn main() {

@@ -2,7 +2,7 @@
 
 import emitter { Emitter }
 import random
-import ./usage
+import ./usage { run }
 
 const limit_mb = 50
 const places = 2000
@@ -106,19 +106,18 @@ fn sizes_go_up_and_down() -> Bool {
   bus.subscription_count() == 1 and bus.follower_count(-1) == 0
 }
 
-// The peak is the whole program's, so the first run to go over the limit is the one to blame.
-fn run<E>(name: Str, passes: fn() -> Bool fails E) fails E {
-  start = Clock.monotonic()
-  if not passes() { panic("a large run gave the wrong result") }
-  peak = usage.so_far().peak_bytes
-  Console.print("{name}: {(Clock.monotonic() - start).ms()} ms, {peak / 1_000_000} MB so far")
-  if peak >= limit_mb * 1_000_000 { panic("that run kept too much memory") }
-}
-
 fn main() {
-  run("10,000 followers walking through 2,000 rooms", () => a_crowd_walks_through_rooms())
-  run("2,000 subscriptions leaving 10,000 topics each", () => subscriptions_leave_many_topics())
-  run("2,000 open scopes losing 10,000 members each", () => open_scopes_lose_their_members())
-  run("500 places filling and emptying", () => places_fill_and_empty())
-  run("two million ups and downs", () => sizes_go_up_and_down())
+  run("10,000 followers walking through 2,000 rooms", () => a_crowd_walks_through_rooms(), limit_mb)
+  run(
+    "2,000 subscriptions leaving 10,000 topics each",
+    () => subscriptions_leave_many_topics(),
+    limit_mb,
+  )
+  run(
+    "2,000 open scopes losing 10,000 members each",
+    () => open_scopes_lose_their_members(),
+    limit_mb,
+  )
+  run("500 places filling and emptying", () => places_fill_and_empty(), limit_mb)
+  run("two million ups and downs", () => sizes_go_up_and_down(), limit_mb)
 }
