@@ -51,6 +51,23 @@ test "an urgent event is released after its own round, and one that it passes is
   expect Journal.entries.count(entry => entry == :event_released(5)) == 1
 }
 
+fn wants_own(listener: Listener, event: Event) -> Bool { listener.number == event.number }
+
+test "a pause releases no unwanted event, and the next dispatch releases each as it goes past" {
+  var bus = Bus.new(wants_own)
+  bus.subscribe(Listener { number: 2 })
+  bus.emit(Event { number: 1 })
+  bus.emit(Event { number: 2 })
+  bus.emit(Event { number: 3 }, urgent: true)
+  outcome = bus.dispatch_at_most(0, (edit _listener, event, edit _context) => {
+    Journal.note(:heard(event.number))
+  })
+
+  expect outcome is :paused and Journal.entries.is_empty()
+  bus.dispatch((edit _listener, event, edit _context) => Journal.note(:heard(event.number)))
+  expect Journal.entries == [:event_released(3), :event_released(1), :heard(2), :event_released(2)]
+}
+
 type Action =
   | emit
   | emit_on_topic

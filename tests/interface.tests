@@ -317,6 +317,21 @@ test "a failure passes through a dispatch with a limit" {
   expect heard(edit bus) == "a2"
 }
 
+test "a failure in a round's last call leaves its event queued, until a pause drops it" {
+  var bus = Bus.new(wants)
+  bus.subscribe(named("a"))
+  bus.emit(1)
+  bus.emit(2)
+  expect bus.dispatch((edit _listener, event, edit _context) => {
+    fail Broken { event }
+  }) fails Broken { event: 1 }
+
+  expect bus.queued_count() == 2
+  expect heard_at_most(edit bus, 0) == "(paused)"
+  expect bus.queued_count() == 1
+  expect heard(edit bus) == "a2"
+}
+
 unique type Parcel { grams: Int }
 unique type Scale { total: Int }
 

@@ -1,7 +1,7 @@
 // Examples of what a pause keeps, through the public interface.
 
 import emitter { Context, Emitter }
-import ./helpers { heard_at_most_with }
+import ./helpers { heard_at_most_with, heard_with }
 
 type Event = noise | step | tick | wake
 data Guard { is_awake: Bool = false }
@@ -87,4 +87,16 @@ test "a pause finds an event that has come to be wanted ahead of the one that wa
   expect bus.queued_count() == 2
   expect heard_at_most_with(edit bus, 100, wake_up) == "G:noise (finished)"
   expect bus.queued_count() == 0
+}
+
+test "an unwanted urgent event that a pause kept still has its round before a later urgent one" {
+  var bus = Bus.new(wants)
+  bus.subscribe(Guard {})
+  bus.emit(:noise, urgent: true)
+  bus.emit(:noise)
+  bus.emit(:tick)
+  expect heard_at_most_with(edit bus, 0, wake_up) == "(paused)"
+  expect bus.queued_count() == 3
+  bus.emit(:wake, urgent: true)
+  expect heard_with(edit bus, wake_up) == "G:wake G:noise G:tick"
 }

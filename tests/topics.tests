@@ -180,6 +180,56 @@ test "nobody is asked ahead of its turn, which an earlier handler may take away"
   expect log == "A1"
 }
 
+test "ending a scope during a pause leaves nothing due, but not in a copy of the emitter" {
+  var bus = Bus.new(wants)
+  scope = bus.open_scope()
+  for name in ["A", "B"] { bus.subscribe_in(scope, named(name), topics: ["hall"]) }
+  bus.emit(1, topics: ["cellar"])
+  bus.emit(2, topics: ["hall"])
+  expect heard_at_most(edit bus, 0) == "(paused)" and bus.queued_count() == 2
+
+  var snapshot = copy bus
+  bus.end_scope(scope)
+  expect heard_at_most(edit bus, 0) == "(finished)" and bus.queued_count() == 0
+  expect heard_at_most(edit snapshot, 0) == "(paused)" and snapshot.queued_count() == 2
+  expect heard(edit snapshot) == "A2 B2"
+}
+
+test "a follower stays due across pauses until it has had a break from each of the event's topics" {
+  var bus = Bus.new(wants)
+  bus.subscribe(named("A"))
+  follower = bus.subscribe(named("B"), topics: ["a", "b", "c"])
+  bus.emit(1, topics: ["a", "b", "c"])
+  expect heard_at_most(edit bus, 1) == "A1 (paused)"
+  for topic in ["a", "c"] {
+    expect bus.leave(follower, topic)
+    expect heard_at_most(edit bus, 0) == "(paused)"
+  }
+
+  var unbroken = copy bus
+  expect heard(edit unbroken) == "B1"
+
+  expect bus.leave(follower, "b") and bus.follow(follower, "b")
+  expect heard_at_most(edit bus, 0) == "(finished)" and bus.queued_count() == 0
+}
+
+test "a topic and a scope that shrink to a few members keep their order, turns and membership" {
+  var bus = Bus.new(wants)
+  scope = bus.open_scope()
+  crowd = List.filled_by(100, n => bus.subscribe_in(scope, named("{n}:"), topics: ["hall"]))
+  bus.emit(1, topics: ["hall"])
+  expect bus.leave(crowd[20], "hall")
+  for n, member in crowd {
+    if n is not 10 | 20 | 50 | 90 { bus.unsubscribe(member) }
+  }
+
+  expect bus.follow(crowd[20], "hall")
+  bus.emit(2, topics: ["hall"])
+  expect heard(edit bus) == "10:1 50:1 90:1 10:2 20:2 50:2 90:2"
+  expect bus.end_scope(scope)
+  expect bus.subscription_count() == 0 and bus.follower_count("hall") == 0
+}
+
 fn wants_all(_listener: Int, _event: Int) -> Bool { true }
 
 // Returns whether a follower of one topic hears the event on it, and not the one on the other.
