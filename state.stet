@@ -4,6 +4,7 @@
 // calls in emitter.stet claim the same.
 
 part pause
+part state/history, state/turns
 
 import sorted { SortedMap }
 import ./compact { CompactMap }
@@ -217,9 +218,6 @@ pub spec fn State.is_new(self) -> Bool {
     and @history.rounds.is_empty()
     and @history.calls.is_empty()
 }
-
-// Other claims call the next five functions, so without claims of their own, a slip in one would
-// change what those mean.
 
 pub fn State.queued_count(self) -> Size {
   claim result == @history.rounds.size - @round()
@@ -944,66 +942,9 @@ pub spec fn State.is_after_end_delivery(
     and @keeps_others(before, subscription)
 }
 
-// The claims above are written in terms of these definitions, which are never compiled.
-
-// All that has happened to an emitter.
-spec data History<Event: Owned> {
-  rounds: List<Emission<Event>>,  // Those that are over, and then those of the queued events.
-  one_shots: List<Subscription>,
-  calls: List<Call>,
-}
-
-// Its number is how many events were emitted before it.
-pub spec data Emission<Event: Owned> { event: Event, is_urgent: Bool, number: Int }
-
-spec fn Emission.may_precede(self, other: Emission<Event>) -> Bool {
-  @number < other.number or (@is_urgent and not other.is_urgent)
-}
-
-spec fn History.with_round(self, round: Int, event: Event, is_urgent: Bool) -> History<Event> {
-  emission = Emission { event, is_urgent, number: @rounds.size }
-  History { ..self, rounds: @rounds[..round] + [emission] + @rounds[round..] }
-}
-
-// Whether just this round was added, and after every round that has had a call.
-spec fn History.adds_round(
-  self,
-  before: History<Event>,
-  round: Int,
-  emission: Emission<Event>,
-) -> Bool {
-  identical(@rounds, before.rounds[..round] + [emission] + before.rounds[round..])
-    and every call in before.calls { call.round < round }
-}
-
-// A call of one listener with one event. The round is that event's position in `rounds`.
-pub spec data Call { round: Int, subscription: Subscription }
-
-// The same turn, as it was numbered before a round was added.
-spec fn Call.before_adding(self, added: Int) -> Call {
-  Call { ..self, round: if @round > added { @round - 1 } else { @round } }
-}
-
-spec fn Call.precedes(self, other: Call) -> Bool {
-  if @round != other.round { return @round < other.round }
-  @subscription.precedes(other.subscription)
-}
-
 spec fn Subscription.precedes(self, other: Subscription) -> Bool {
   if @priority() != other.priority() { return @priority() > other.priority() }
   @number() < other.number()
-}
-
-// The round of the event at the front of the queue.
-pub spec fn State.round(self) -> Int { @history.rounds.size - @queue.count() }
-
-// Whether a listener has been called in that round.
-pub spec fn State.has_round_begun(self) -> Bool { @last_called is not none }
-
-// The round that a new event would take. State's claims about the order allow no other.
-spec fn State.round_for(self, urgent: Bool) -> Int {
-  if not urgent { return @history.rounds.size }
-  @round() + max(@queue.urgent_end(), if @has_round_begun() { 1 } else { 0 })
 }
 
 // The event at the front of the queue, or none if the queue is empty.
@@ -1020,96 +961,15 @@ spec fn State.holds_event(self, position: Int) -> Bool {
     and identical(some(event), @history.rounds.get(@round() + position)?.event)
 }
 
-// Whether a call's turn has gone by.
-spec fn State.is_past(self, call: Call) -> Bool {
-  if call.round != @round() { return call.round < @round() }
-  @last_called is some(rank) and call.subscription.rank <= rank
-}
-
-// Whether a call's turn is still to come, and its listener has been there for it since the
-// emission: as a general listener, or as a follower of one of the event's topics.
-pub spec fn State.is_waiting(self, call: Call) -> Bool {
-  not @is_past(call)
-    and call.round < @history.rounds.size
-    and @is_subscribed(call.subscription)
-    and if @is_general(call.subscription) {
-      call.subscription.number() < @queue.at(call.round - @round()).audience
-    } else {
-      @queue.at(call.round - @round()).reaches(call.subscription.rank, @followers)
-    }
-}
-
-// Whether a call's turn is still to come, its event has this topic, and its listener has followed
-// that since the emission.
-pub spec fn State.is_waiting_on(self, call: Call, topic: Topic) -> Bool {
-  not @is_past(call)
-    and call.round < @history.rounds.size
-    and @queue.at(call.round - @round()).topics is some(topics)
-    and topics.has(topic)
-    and @followers.has_followed(
-      call.subscription.rank,
-      topic,
-      @queue.at(call.round - @round()).audience,
-    )
-}
-
-spec fn Queued.reaches(self, rank: Rank, followers: Followers<Topic>) -> Bool {
-  @topics is some(topics) and followers.has_followed_any(rank, topics, @audience)
-}
-
-// Whether a listener has a turn at this event and wants it, supposing that its round hasn't begun.
-spec fn Queued.is_due_to<Event: Owned, Topic: Key + Copy, Listener: Owned>(
-  self,
-  rank: Rank,
-  subscribers: Roster<Subscriber<Listener>>,
-  followers: Followers<Topic>,
-  wants: fn(Listener, Event) -> Bool,
-) -> Bool {
-  (if subscribers.general.has(rank) { rank.1 < @audience } else { @reaches(rank, followers) })
-    and subscribers.get(rank)?.listener is some(listener)
-    and @event is some(event)
-    and wants(listener, event)
-}
-
 spec fn Queued.is_covered_by(self, invited: [Invitation], followers: Followers<Topic>) -> Bool {
   every invitation: Invitation {
     if @honors(invitation, followers) { invited.has(invitation) }
   }
 }
 
-// Whether a call is waiting, and its listener wants the event.
-pub spec fn State.is_due(self, call: Call, wants: fn(Listener, Event) -> Bool) -> Bool {
-  @is_waiting(call)
-    and @subscriber(call.subscription) is some(found)
-    and found.listener is some(listener)
-    and @queue.at(call.round - @round()).event is some(event)
-    and wants(listener, event)
-}
-
-spec fn State.is_due_now(self, rank: Rank, wants: fn(Listener, Event) -> Bool) -> Bool {
-  @is_due(Call { round: @round(), subscription: Subscription { rank } }, wants)
-}
-
-// Whether the event at a position in the queue has a delivery due.
-spec fn State.has_due_at(self, position: Int, wants: fn(Listener, Event) -> Bool) -> Bool {
-  any subscription: Subscription {
-    @is_due(Call { round: @round() + position, subscription }, wants)
-  }
-}
-
 spec fn is_between(rank: Rank, after: Rank?, before: Rank?) -> Bool {
   (if after is some(low) { low < rank }) and (if before is some(high) { rank < high })
 }
-
-// Whether a call is the first of those that are due.
-pub spec fn State.is_next(self, call: Call, wants: fn(Listener, Event) -> Bool) -> Bool {
-  @is_due(call, wants)
-    and every other: Call { not (@is_due(other, wants) and other.precedes(call)) }
-}
-
-pub spec fn State.rounds(self) -> [Emission<Event>] { @history.rounds }
-
-pub spec fn State.calls(self) -> [Call] { @history.calls }
 
 spec fn Subscription.priority(self) -> Int { -1 - @rank.0 }
 
@@ -1194,44 +1054,6 @@ pub spec fn State.keeps_scopes(self, before: State<Event, Listener, Topic>) -> B
 // Whether the same events are queued, since those always have the last rounds.
 pub spec fn State.keeps_events(self, before: State<Event, Listener, Topic>) -> Bool {
   @queue.count() == before.queue.count() and identical(@history.rounds, before.history.rounds)
-}
-
-// Whether every event that has left the queue since was that of the last call, or ahead of it.
-pub spec fn State.keeps_unheard_events(self, before: State<Event, Listener, Topic>) -> Bool {
-  @round() == before.round() or (@history.calls.last() is some(call) and @round() <= call.round + 1)
-}
-
-pub spec fn State.keeps_calls(self, before: State<Event, Listener, Topic>) -> Bool {
-  @history.calls == before.history.calls
-}
-
-// Whether the same turns are waiting, apart from those of the subscriptions that have ended.
-pub spec fn State.keeps_turns(self, before: State<Event, Listener, Topic>) -> Bool {
-  every call: Call {
-    @is_waiting(call) == (before.is_waiting(call) and @is_subscribed(call.subscription))
-  }
-}
-
-// Whether the events that are still queued have the same turns, by the same topics. A turn is kept
-// even if it isn't wanted now, since its listener may change.
-pub spec fn State.keeps_later_turns(self, before: State<Event, Listener, Topic>) -> Bool {
-  (every call: Call {
-    if call.round >= @round() { @is_waiting(call) == before.is_waiting(call) }
-  })
-    and every call: Call, topic: Topic {
-      if call.round >= @round() {
-        @is_waiting_on(call, topic) == before.is_waiting_on(call, topic)
-      }
-    }
-}
-
-// Whether each topic still brings the same turns to those who still follow it, and no others. So a
-// turn that's lost by a break never comes back.
-pub spec fn State.keeps_topic_turns(self, before: State<Event, Listener, Topic>) -> Bool {
-  every call: Call, topic: Topic {
-    @is_waiting_on(call, topic)
-      == (before.is_waiting_on(call, topic) and @is_following(call.subscription, topic))
-  }
 }
 
 // Whether everyone follows the same topics, apart from the subscriptions that have ended.
