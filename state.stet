@@ -4,6 +4,7 @@
 // calls in emitter.stet claim the same.
 
 part pause
+part state/subscriptions, state/scopes, state/topics
 part state/history, state/turns
 
 import sorted { SortedMap }
@@ -11,39 +12,6 @@ import ./compact { CompactMap }
 import ./followers { Followers, Invitation }
 import ./queue { Lane, Queue }
 import ./roster { Rank, Roster }
-
-// Identifies one subscription. An emitter never gives out the same one twice, but nothing ties it
-// to that emitter, so don't use it with another.
-pub type Subscription { rank: Rank }
-
-pub Subscription is Equal
-
-// Two emitters can give out one number at different priorities, so this shows both.
-Subscription is Shown {
-  fn text(self) -> Text { "subscription {@rank.1} at priority {-1 - @rank.0}" }
-}
-
-// Identifies a group of subscriptions that end together. Use it only with the emitter that made it.
-pub type Scope { number: Int }
-
-pub Scope is Equal
-
-Scope is Shown {
-  fn text(self) -> Text { "scope {@number}" }
-}
-
-// A listener couldn't be subscribed, because its scope had already ended.
-pub data ScopeEnded {}
-
-ScopeEnded is Shown {
-  fn text(self) -> Text { "can't subscribe in a scope that has ended" }
-}
-
-type Subscriber<Listener: Owned> {
-  listener: Listener?,  // This is none only while a Delivery holds the listener.
-  once: Bool,
-  scope: Scope?,
-}
 
 type Queued<Event: Owned, Topic: Key + Copy> {
   event: Event?,  // This is none only while a Delivery holds the event.
@@ -225,273 +193,9 @@ pub fn State.queued_count(self) -> Size {
   @queue.count()
 }
 
-pub fn State.subscription_count(self) -> Size {
-  claim result == @subscribers.general.entries().size + @subscribers.topical.size
-
-  proof @subscribers.general.size_counts_entries()
-  @subscribers.count()
-}
-
-pub fn State.is_subscribed(self, subscription: Subscription) -> Bool {
-  claim result == (@subscriber(subscription) is not none)
-
-  @subscribers.has(subscription.rank)
-}
-
-pub fn State.is_open(self, scope: Scope) -> Bool {
-  claim result == (@scopes.get(scope) is not none)
-
-  @scopes.has(scope)
-}
-
-pub fn State.is_following(self, subscription: Subscription, topic: Topic) -> Bool {
-  claim if result {
-    @is_subscribed(subscription) and not @is_general(subscription)
-  }
-
-  @followers.since(subscription.rank, topic) is not none
-}
-
-pub fn State.follower_count(self, topic: Topic) -> Size { @followers.count(topic) }
-
-pub fn State.listener(self, subscription: Subscription) -> read Listener? {
-  claim identical(result, @subscriber(subscription)?.listener)
-
-  subscriber = try @subscribers.get(subscription.rank)
-  try subscriber.listener
-}
-
-pub fn State.subscribe(
-  edit self,
-  take listener: Listener,
-  priority: Int,
-  once: Bool,
-  scope: Scope?,
-  topics: [Topic]?,
-) -> Subscription {
-  from topics
-  require if scope is some(chosen) { @is_open(chosen) }
-
-  claim @is_after_subscribe(old self, listener, priority, once, scope, topics, result)
-
-  // Unlike -priority, this can't overflow.
-  rank = (-1 - priority, @next_number)
-  @next_number = @next_number.checked_add(1) else out_of_numbers()
-  @subscribers.add(rank, Subscriber { listener, once, scope }, is_topical: topics is not none)
-  if topics is some(list) { @followers.add_all(rank, list, now: rank.1) }
-  if scope is some(chosen) { @scopes[chosen].add(Subscription { rank }, ()) }
-  if once {
-    @history =
-      proof_only(History { ..@history, one_shots: @history.one_shots + [Subscription { rank }] })
-  }
-
-  Subscription { rank }
-}
-
 // This has its own function so that a claim can allow this panic and no other.
 pub fn out_of_numbers() -> never {
   panic("an emitter has made 2^63 subscriptions, follows or scopes")
-}
-
-pub fn State.subscribe_in(
-  edit self,
-  scope: Scope,
-  take listener: Listener,
-  priority: Int,
-  once: Bool,
-  topics: [Topic]?,
-) -> Subscription fails ScopeEnded {
-  from topics
-
-  claim fails == not (old self).is_open(scope)
-  claim if fails {
-    identical(self, old self)
-  } else {
-    @is_after_subscribe(old self, listener, priority, once, scope, topics, result)
-  }
-
-  if not @is_open(scope) { fail ScopeEnded {} }
-  @subscribe(listener, priority, once, scope, topics)
-}
-
-pub spec fn State.is_after_subscribe(
-  self,
-  before: State<Event, Listener, Topic>,
-  listener: Listener,
-  priority: Int,
-  once: Bool,
-  scope: Scope?,
-  topics: [Topic]?,
-  added: Subscription,
-) -> Bool {
-  @adds_only(before, added)
-    and before.goes_last_among(priority, added)
-    and identical(@subscriber(added), some(Subscriber { listener, once, scope }))
-    and once == @history.one_shots.has(added)
-    and @is_general(added) == (topics is none)
-    and every other: Subscription, topic: Topic {
-      if other == added {
-        @is_following(other, topic) == (topics is some(list) and list.has(topic))
-      } else {
-        @is_following(other, topic) == before.is_following(other, topic)
-      }
-    }
-}
-
-pub fn State.unsubscribe(edit self, subscription: Subscription) -> Bool {
-  claim @is_after_unsubscribe(old self, subscription, result)
-  claim never panics
-
-  subscriber = @subscribers.remove(subscription.rank) else return false
-  @followers.forget(subscription.rank)
-  if subscriber.scope is some(scope) {
-    edit members = @scopes.get(scope) else panic("a scope outlasts its members")
-    members.remove(subscription)
-  }
-
-  true
-}
-
-pub spec fn State.is_after_unsubscribe(
-  self,
-  before: State<Event, Listener, Topic>,
-  subscription: Subscription,
-  was_subscribed: Bool,
-) -> Bool {
-  was_subscribed == before.is_subscribed(subscription)
-    and not @is_subscribed(subscription)
-    and (if was_subscribed { @has_ended(subscription) })
-    and @keeps_others(before, subscription)
-}
-
-pub fn State.follow(edit self, subscription: Subscription, topic: Topic) -> Bool {
-  from topic
-
-  claim @is_after_follow(old self, subscription, topic, result)
-
-  if not @subscribers.topical.has(subscription.rank) { return false }
-  if not @followers.add(subscription.rank, topic, now: @next_number) { return false }
-  @next_number = @next_number.checked_add(1) else out_of_numbers()
-  true
-}
-
-pub spec fn State.is_after_follow(
-  self,
-  before: State<Event, Listener, Topic>,
-  subscription: Subscription,
-  topic: Topic,
-  has_changed: Bool,
-) -> Bool {
-  can_follow = before.is_subscribed(subscription) and not before.is_general(subscription)
-  has_changed == (can_follow and not before.is_following(subscription, topic))
-    and @is_following(subscription, topic) == can_follow
-    and @keeps_other_topics(before, subscription, topic)
-    and identical(@subscribers, before.subscribers)
-}
-
-pub fn State.leave(edit self, subscription: Subscription, topic: Topic) -> Bool {
-  claim @is_after_leave(old self, subscription, topic, result)
-  claim never panics
-
-  @followers.remove(subscription.rank, topic)
-}
-
-// It keeps just the turns that another topic brings it, and nobody else loses any.
-pub spec fn State.is_after_leave(
-  self,
-  before: State<Event, Listener, Topic>,
-  subscription: Subscription,
-  topic: Topic,
-  has_changed: Bool,
-) -> Bool {
-  has_changed == before.is_following(subscription, topic)
-    and not @is_following(subscription, topic)
-    and @keeps_other_topics(before, subscription, topic)
-    and identical(@subscribers, before.subscribers)
-    and every call: Call {
-      if call.subscription == subscription and has_changed {
-        @is_waiting(call)
-          == any other: Topic { other != topic and before.is_waiting_on(call, other) }
-      } else {
-        @is_waiting(call) == before.is_waiting(call)
-      }
-    }
-}
-
-pub fn State.open_scope(edit self) -> Scope {
-  claim @is_after_open_scope(old self, result)
-
-  scope = Scope { number: @scopes_made }
-  @scopes_made = @scopes_made.checked_add(1) else out_of_numbers()
-  @scopes[scope] = CompactMap.new()
-  scope
-}
-
-pub spec fn State.is_after_open_scope(
-  self,
-  before: State<Event, Listener, Topic>,
-  scope: Scope,
-) -> Bool {
-  @is_open(scope)
-    and not before.is_open(scope)
-    and not before.has_scope_ended(scope)
-    and @keeps_other_scopes(before, scope)
-    and identical(@subscribers, before.subscribers)
-}
-
-pub fn State.end_scope(edit self, scope: Scope) -> Bool {
-  claim @is_after_end_scope(old self, scope, result)
-  claim never panics
-
-  members = @scopes.swap_remove(scope) else return false
-  for member, _ in members.entries {
-    invariant @subscribers.is_valid()
-    invariant every other: Subscription {
-      if members.entries.has(other) and not _rest.has(other) {
-        not @subscribers.has(other.rank)
-      } else {
-        identical(@subscribers.get(other.rank), (old @subscribers).get(other.rank))
-      }
-    }
-
-    invariant every other: Subscription, topic: Topic {
-      if members.entries.has(other) and not _rest.has(other) {
-        @followers.since(other.rank, topic) is none
-      } else {
-        @followers.since(other.rank, topic) == (old @followers).since(other.rank, topic)
-      }
-    }
-
-    invariant every rank: Rank {
-      if @subscribers.has(rank) {
-        @subscribers.topical.has(rank) == (old @subscribers).topical.has(rank)
-      }
-    }
-
-    _ = @subscribers.remove(member.rank)
-    @followers.forget(member.rank)
-  }
-
-  true
-}
-
-pub spec fn State.is_after_end_scope(
-  self,
-  before: State<Event, Listener, Topic>,
-  scope: Scope,
-  was_open: Bool,
-) -> Bool {
-  was_open == before.is_open(scope)
-    and not @is_open(scope)
-    and (if was_open { @has_scope_ended(scope) })
-    and @keeps_other_scopes(before, scope)
-    and every subscription: Subscription {
-      if before.subscriber(subscription) is some(found) and found.scope == scope {
-        @has_ended(subscription)
-      } else {
-        identical(@subscriber(subscription), before.subscriber(subscription))
-      }
-    }
 }
 
 pub fn State.emit(edit self, take event: Event, topics: [Topic], urgent: Bool) {
@@ -942,11 +646,6 @@ pub spec fn State.is_after_end_delivery(
     and @keeps_others(before, subscription)
 }
 
-spec fn Subscription.precedes(self, other: Subscription) -> Bool {
-  if @priority() != other.priority() { return @priority() > other.priority() }
-  @number() < other.number()
-}
-
 // The event at the front of the queue, or none if the queue is empty.
 pub spec fn State.current_event(self) -> Event? { @history.rounds.get(@round())?.event }
 
@@ -971,117 +670,12 @@ spec fn is_between(rank: Rank, after: Rank?, before: Rank?) -> Bool {
   (if after is some(low) { low < rank }) and (if before is some(high) { rank < high })
 }
 
-spec fn Subscription.priority(self) -> Int { -1 - @rank.0 }
-
-// This is higher than the numbers of all the subscriptions that were made before it.
-spec fn Subscription.number(self) -> Int { @rank.1 }
-
-spec fn State.subscriber(self, subscription: Subscription) -> Subscriber<Listener>? {
-  @subscribers.get(subscription.rank)
-}
-
-// Whether a subscription was made without a list of topics, and hasn't ended.
-spec fn State.is_general(self, subscription: Subscription) -> Bool {
-  @subscribers.general.has(subscription.rank)
-}
-
-// Whether a subscription is gone, and too old to be given out again.
-pub spec fn State.has_ended(self, subscription: Subscription) -> Bool {
-  subscription.number() < @next_number and not @is_subscribed(subscription)
-}
-
-spec fn State.has_scope_ended(self, scope: Scope) -> Bool {
-  scope.number < @scopes_made and not @is_open(scope)
-}
-
 // Whether a subscription's listener is away in a Delivery.
 pub spec fn State.has_lent(self, subscription: Subscription) -> Bool {
   @subscriber(subscription) is some(found) and found.listener is none
 }
 
-spec fn State.keeps_others(
-  self,
-  before: State<Event, Listener, Topic>,
-  changed: Subscription,
-) -> Bool {
-  every other: Subscription {
-    other == changed or identical(@subscriber(other), before.subscriber(other))
-  }
-}
-
-spec fn State.keeps_other_scopes(
-  self,
-  before: State<Event, Listener, Topic>,
-  changed: Scope,
-) -> Bool {
-  every other: Scope { other == changed or @is_open(other) == before.is_open(other) }
-}
-
-spec fn State.keeps_other_topics(
-  self,
-  before: State<Event, Listener, Topic>,
-  changed: Subscription,
-  changed_topic: Topic,
-) -> Bool {
-  every other: Subscription, topic: Topic {
-    (other == changed and topic == changed_topic)
-      or @is_following(other, topic) == before.is_following(other, topic)
-  }
-}
-
-// Whether one subscription was added, which was never given out before, and the rest were left
-// alone.
-spec fn State.adds_only(self, before: State<Event, Listener, Topic>, added: Subscription) -> Bool {
-  not before.is_subscribed(added)
-    and not before.has_ended(added)
-    and added.number() == before.next_number
-    and @next_number == before.next_number + 1
-    and @keeps_others(before, added)
-}
-
-// Whether a new subscription has this priority, and goes after all those that have it or a higher
-// one, and before the rest.
-spec fn State.goes_last_among(self, priority: Int, added: Subscription) -> Bool {
-  added.priority() == priority and every other: Subscription {
-    if @is_subscribed(other) { other.precedes(added) == (other.priority() >= priority) }
-  }
-}
-
-pub spec fn State.keeps_scopes(self, before: State<Event, Listener, Topic>) -> Bool {
-  every scope: Scope { @is_open(scope) == before.is_open(scope) }
-}
-
 // Whether the same events are queued, since those always have the last rounds.
 pub spec fn State.keeps_events(self, before: State<Event, Listener, Topic>) -> Bool {
   @queue.count() == before.queue.count() and identical(@history.rounds, before.history.rounds)
-}
-
-// Whether everyone follows the same topics, apart from the subscriptions that have ended.
-pub spec fn State.keeps_topics(self, before: State<Event, Listener, Topic>) -> Bool {
-  every subscription: Subscription, topic: Topic {
-    @is_following(subscription, topic)
-      == (before.is_following(subscription, topic) and @is_subscribed(subscription))
-  }
-}
-
-// Whether all that had ended still has, and each subscription is still on the terms it was made on.
-pub spec fn State.revives_nothing(self, before: State<Event, Listener, Topic>) -> Bool {
-  (every scope: Scope {
-    if before.has_scope_ended(scope) { @has_scope_ended(scope) }
-  })
-    and (every subscription: Subscription {
-      if before.has_ended(subscription) { @has_ended(subscription) }
-    })
-    and every subscription: Subscription {
-      if @subscriber(subscription) is some(now)
-          and before.subscriber(subscription) is some(earlier) {
-        now.scope == earlier.scope
-          and now.once == earlier.once
-          and @is_general(subscription) == before.is_general(subscription)
-      }
-    }
-}
-
-pub spec fn State.keeps_subscribers(self, before: State<Event, Listener, Topic>) -> Bool {
-  identical(@subscribers, before.subscribers) and identical(@followers, before.followers)
 }
