@@ -1,0 +1,132 @@
+// Queueing events, and dropping them when their rounds are over.
+
+part of state
+
+type Queued<Event: Owned, Topic: Key + Copy> {
+  event: Event?,  // This is none only while a Delivery holds the event.
+  audience: Int,  // The next number when it was emitted. Those who joined since then miss it.
+  topics: Box<List<Topic>>?,  // Each is listed once. The Box keeps an event with none small.
+}
+
+// Merges the followers of an event's topics. That's done once for each round, since an event may
+// have too many topics to look at each for every delivery. Nobody can gain a turn afterward.
+fn Queued.invitations(self, followers: Followers<Topic>) -> List<Invitation> {
+  claim result.is_sorted()
+  claim every invitation: Invitation { result.has(invitation) == @honors(invitation, followers) }
+
+  topics = @topics else return []
+  followers.invitations(topics, @audience)
+}
+
+fn Queued.honors(self, invitation: Invitation, followers: Followers<Topic>) -> Bool {
+  @topics is some(topics) and followers.honors(invitation, topics, @audience)
+}
+
+spec fn Queued.is_covered_by(self, invited: [Invitation], followers: Followers<Topic>) -> Bool {
+  every invitation: Invitation {
+    if @honors(invitation, followers) { invited.has(invitation) }
+  }
+}
+
+// Other claims call this, so without a claim of its own, a slip in it would change what those mean.
+pub fn State.queued_count(self) -> Size {
+  claim result == @history.rounds.size - @round()
+
+  @queue.count()
+}
+
+pub fn State.emit(edit self, take event: Event, topics: [Topic], urgent: Bool) {
+  from topics
+
+  claim @is_after_emit(old self, event, topics, urgent)
+  claim never panics
+
+  @history = proof_only(@history.with_round(@round_for(urgent), event, urgent))
+  distinct = if topics.is_empty() { none } else { some(Box.of(Set.of(topics).into_list())) }
+  queued = Queued { event, audience: @next_number, topics: distinct }
+  spec added = queued
+  has_begun = @last_called is not none
+  if @queue.is_empty() {
+    @invited = queued.invitations(@followers)
+  } else if urgent and not has_begun and not @queue.has_urgent() {
+    // An event may lose the front many times, so its followers aren't listed again.
+    @set_aside = replace(edit @invited, queued.invitations(@followers))
+  }
+
+  // If a round were interrupted, its listeners would disagree about which event came first.
+  if urgent { @queue.push_urgent(queued, keeps_first: has_begun) } else { @queue.push(queued) }
+
+  // The queue has changed just as the history did.
+  spec place = old @round_for(urgent) - old @round()
+  prove identical(@queue.at(place), added)
+  prove every i in 0..place { identical(@queue.at(i), (old @queue).at(i)) }
+  prove every i in place + 1..@queue.count() { identical(@queue.at(i), (old @queue).at(i - 1)) }
+}
+
+// The event takes its round, and those that it passes each move back by one, with the turns that
+// they had. The general listeners get a turn, as does everyone who now follows one of its topics.
+pub spec fn State.is_after_emit(
+  self,
+  before: State<Event, Listener, Topic>,
+  event: Event,
+  topics: [Topic],
+  urgent: Bool,
+) -> Bool {
+  round = before.round_for(urgent)
+  emission = Emission { event, is_urgent: urgent, number: before.history.rounds.size }
+  @history.adds_round(before.history, round, emission)
+    and @queue.count() == before.queue.count() + 1
+    and identical(@subscribers, before.subscribers)
+    and (every call: Call, topic: Topic {
+      if call.round == round {
+        @is_waiting_on(call, topic)
+          == (topics.has(topic) and @is_following(call.subscription, topic))
+      } else {
+        @is_waiting_on(call, topic) == before.is_waiting_on(call.before_adding(round), topic)
+      }
+    })
+    and every call: Call {
+      if call.round == round {
+        @is_waiting(call)
+          == (@is_general(call.subscription)
+            or any topic in topics { @is_following(call.subscription, topic) })
+      } else {
+        @is_waiting(call) == before.is_waiting(call.before_adding(round))
+      }
+    }
+}
+
+fn State.drop_first(edit self) {
+  claim old @queue.is_empty() or @round() == old @round() + 1
+  claim not @has_round_begun() and @holds_current_event()
+  claim every i in 0..@queue.count() { identical(@queue.at(i), (old @queue).at(i + 1)) }
+  claim never panics
+  claim terminates
+
+  spec before = self
+  _ = @queue.pop()
+  @last_called = none
+  listed = if @queue.has_urgent() { none } else { @set_aside.take() }
+  @invited = listed
+    else if @queue.first() is some(next) { next.invitations(@followers) } else { [] }
+  prove every i in 0..@queue.count() { before.holds_event(i + 1) and @holds_event(i) }
+}
+
+// The event at the front of the queue, or none if the queue is empty.
+pub spec fn State.current_event(self) -> Event? { @history.rounds.get(@round())?.event }
+
+// Whether that event is at the front of the queue, and not away in a Delivery.
+pub spec fn State.holds_current_event(self) -> Bool {
+  if @queue.count() > 0 { @holds_event(0) }
+}
+
+spec fn State.holds_event(self, position: Int) -> Bool {
+  @queue.get(position) is some(queued)
+    and queued.event is some(event)
+    and identical(some(event), @history.rounds.get(@round() + position)?.event)
+}
+
+// Whether the same events are queued, since those always have the last rounds.
+pub spec fn State.keeps_events(self, before: State<Event, Listener, Topic>) -> Bool {
+  @queue.count() == before.queue.count() and identical(@history.rounds, before.history.rounds)
+}
