@@ -33,9 +33,9 @@ pub type Emitter<Event: Owned, Listener: Owned, Topic: Key + Copy = ()> {
     dispatch_at_most,
     deliver_next,
     lend_core,
-    advance,
+    find_next_delivery,
     pause,
-    look_ahead,
+    find_any_delivery,
   ] {
     @core.state.keeps_events(old @core.state) and @core.state.keeps_topic_turns(old @core.state)
   }
@@ -47,9 +47,9 @@ pub type Emitter<Event: Owned, Listener: Owned, Topic: Key + Copy = ()> {
     dispatch_at_most,
     deliver_next,
     lend_core,
-    advance,
+    find_next_delivery,
     pause,
-    look_ahead,
+    find_any_delivery,
   ] { @core.state.keeps_turns(old @core.state) }
 
   claim every pub method except [
@@ -332,7 +332,7 @@ internal fn Emitter.deliver_next<Event: Owned, Listener: Owned, Topic: Key + Cop
   claim if succeeds and result { @core.state.has_round_begun() }
   claim Core.deliver.calls.size == if fails or result { 1 } else { 0 }
 
-  subscription = @advance() else return false
+  subscription = @find_next_delivery() else return false
   @core.deliver(subscription, handle)
   true
 }
@@ -340,14 +340,15 @@ internal fn Emitter.deliver_next<Event: Owned, Listener: Owned, Topic: Key + Cop
 // This is for proved.stet, which makes deliveries with nothing else in sight.
 internal fn Emitter.lend_core(self) -> edit Core<Event, Listener, Topic> { @core }
 
-// Drops the events whose rounds are over, and returns who is due to hear the first that's left.
-internal fn Emitter.advance(edit self) -> Subscription? {
+// Returns who is to be called next, or none once the queue is empty. It starts with the same step
+// as a pause, which is how proved.stet shows that a pause in between changes nothing.
+internal fn Emitter.find_next_delivery(edit self) -> Subscription? {
   claim @core.state.is_after_search(old @core.state, @core.wants, result)
   claim (result is none) == (@queued_count() == 0)
   claim terminates
   claim never panics
 
-  next = @core.continue_round() else @core.advance()
+  next = @core.continue_or_drop_round() else @core.drop_until_due()
   if next is none { @bookmarks = Bookmarks.new() }  // One may hold a long list of followers.
   next
 }
@@ -360,13 +361,14 @@ internal fn Emitter.pause(edit self) -> Bool {
   claim terminates
   claim never panics
 
-  if @look_ahead() { return true }
-  _ = @advance()
+  if @find_any_delivery() { return true }
+  _ = @find_next_delivery()
   false
 }
 
-// Returns whether any delivery is due, and moves the bookmarks on.
-internal fn Emitter.look_ahead(edit self) -> Bool {
+// Returns whether any delivery is due, which needn't be the next, and moves the bookmarks on. The
+// only event that it may drop is a begun one whose round has nothing more due.
+internal fn Emitter.find_any_delivery(edit self) -> Bool {
   spec before = old @core.state
 
   // Whatever the bookmarks say, the answer is right, and only a begun event can be dropped.
@@ -377,15 +379,19 @@ internal fn Emitter.look_ahead(edit self) -> Bool {
   claim terminates
   claim never panics
 
-  if @core.state.resume_round(@core.wants, edit @bookmarks) { return true }
-  next = @core.continue_round() else return @core.state.has_any_due(@core.wants, edit @bookmarks)
+  if @core.state.look_on_in_round(@core.wants, edit @bookmarks) { return true }
+  next = @core.continue_or_drop_round()
+    else return @core.state.look_in_queue(@core.wants, edit @bookmarks)
   @core.state.mark_round(next, edit @bookmarks)
   true
 }
 
 // These aren't passed `wants`, so a proof can tell that two calls from one state are alike.
-internal fn Core.continue_round(edit self) -> Subscription? { @state.continue_round(@wants) }
-internal fn Core.advance(edit self) -> Subscription? { @state.advance(@wants) }
+internal fn Core.continue_or_drop_round(edit self) -> Subscription? {
+  @state.continue_or_drop_round(@wants)
+}
+
+internal fn Core.drop_until_due(edit self) -> Subscription? { @state.drop_until_due(@wants) }
 
 internal fn Core.deliver<Event: Owned, Listener: Owned, Topic: Key + Copy, E>(
   edit self,

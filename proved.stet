@@ -104,7 +104,7 @@ fn step(edit bus: Bus, edit handler: Handler) -> Bool {
 // The delivery has a function of its own, which isn't passed a closure. So the proof about pauses
 // can tell that two deliveries from one state are alike, without looking inside them.
 fn plain_step(edit bus: Bus, edit handler: Handler) -> Bool {
-  subscription = bus.advance() else return false
+  subscription = bus.find_next_delivery() else return false
   deliver(edit bus.lend_core(), subscription, edit handler)
   true
 }
@@ -196,7 +196,7 @@ fn all_steps(edit bus: Bus, edit handler: Handler) {
 
 fn plain_steps(edit bus: Bus, edit handler: Handler) {
   loop {
-    subscription = bus.advance() else return
+    subscription = bus.find_next_delivery() else return
     deliver(edit bus.lend_core(), subscription, edit handler)
   }
 }
@@ -283,8 +283,8 @@ fn paused_plain_steps(edit bus: Bus, edit handler: Handler, limits: [Size]) {
         invariant is_level_with(bus, plain_steps.after(done).bus)
         invariant identical(bookmarks, plain_steps.after(done).bus.bookmarks)
 
-        next = bus.advance()
-        prove looked_ahead(plain_steps.after(done).bus) is some(ahead)
+        next = bus.find_next_delivery()
+        prove after_find_next_delivery(plain_steps.after(done).bus) is some(ahead)
           and identical(ahead.0.core, bus.core)
           and ahead.1 == next
         subscription = next else return
@@ -292,7 +292,7 @@ fn paused_plain_steps(edit bus: Bus, edit handler: Handler, limits: [Size]) {
         spec done += 1
       }
 
-      prove continued(plain_steps.after(done).bus.core) is not none
+      prove after_continue_or_drop_round(plain_steps.after(done).bus.core) is not none
       if not bus.pause() { return }
     }
 
@@ -301,8 +301,8 @@ fn paused_plain_steps(edit bus: Bus, edit handler: Handler, limits: [Size]) {
       invariant is_level_with(bus, plain_steps.after(done).bus)
       invariant identical(bookmarks, plain_steps.after(done).bus.bookmarks)
 
-      next = bus.advance()
-      prove looked_ahead(plain_steps.after(done).bus) is some(ahead)
+      next = bus.find_next_delivery()
+      prove after_find_next_delivery(plain_steps.after(done).bus) is some(ahead)
         and identical(ahead.0.core, bus.core)
         and ahead.1 == next
       subscription = next else return
@@ -319,21 +319,23 @@ fn paused_plain_steps(edit bus: Bus, edit handler: Handler, limits: [Size]) {
 // begin by dropping it.
 spec fn is_level_with(bus: Bus, unpaused: Bus) -> Bool {
   identical(bus.core, unpaused.core)
-    or (continued(unpaused.core) is some(ahead)
+    or (after_continue_or_drop_round(unpaused.core) is some(ahead)
       and ahead.1 is none
       and identical(bus.core, ahead.0))
 }
 
 // The result is optional so that a proof needn't show that this returns, which it couldn't, since
 // listing a round's followers may run out of memory.
-fn continued(core: Core<Int, Listener, Topic>) -> (Core<Int, Listener, Topic>, Subscription?)? {
+fn after_continue_or_drop_round(
+  core: Core<Int, Listener, Topic>,
+) -> (Core<Int, Listener, Topic>, Subscription?)? {
   var next = copy core
-  due = next.continue_round()
+  due = next.continue_or_drop_round()
   (next, due)
 }
 
-fn looked_ahead(bus: Bus) -> (Bus, Subscription?)? {
+fn after_find_next_delivery(bus: Bus) -> (Bus, Subscription?)? {
   var next = copy bus
-  due = next.advance()
+  due = next.find_next_delivery()
   (next, due)
 }

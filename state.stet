@@ -2,9 +2,8 @@
 // part, with its calls and the words that claims use for it. What a call promises is written once,
 // in an `is_after_` function below it, since the public calls in emitter.stet claim the same.
 
-part pause
 part state/subscriptions, state/scopes, state/topics
-part state/events, state/search, state/delivery
+part state/events, state/search, state/bookmarks, state/delivery
 part state/history, state/turns
 
 import sorted { SortedMap }
@@ -140,10 +139,14 @@ pub type State<Event: Owned, Listener: Owned, Topic: Key + Copy> {
   //
   // Only an emission adds turns, and only a delivery, the end of a round, the end of a subscription
   // or leaving a topic takes any away.
-  claim every pub method except [emit, continue_round, advance, begin_delivery, leave] {
-    @keeps_turns(old self)
-  }
-  claim every pub method except [emit, continue_round, advance, begin_delivery] {
+  claim every pub method except [
+    emit,
+    continue_or_drop_round,
+    drop_until_due,
+    begin_delivery,
+    leave,
+  ] { @keeps_turns(old self) }
+  claim every pub method except [emit, continue_or_drop_round, drop_until_due, begin_delivery] {
     @keeps_topic_turns(old self)
   }
 
@@ -151,7 +154,9 @@ pub type State<Event: Owned, Listener: Owned, Topic: Key + Copy> {
   // what, unless that's its job.
   claim every pub method except [begin_delivery] { @keeps_calls(old self) }
   claim every pub method except [emit] { identical(@history.rounds, old @history.rounds) }
-  claim every pub method except [emit, continue_round, advance] { @keeps_events(old self) }
+  claim every pub method except [emit, continue_or_drop_round, drop_until_due] {
+    @keeps_events(old self)
+  }
   claim every pub method except [open_scope, end_scope] { @keeps_scopes(old self) }
   claim every pub method except [subscribe, subscribe_in, follow, leave] { @keeps_topics(old self) }
 

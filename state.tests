@@ -6,7 +6,7 @@ test "a long-lived scope doesn't keep the subscriptions that have ended" {
   expect state.unsubscribe(state.subscribe_in(scope, 1, priority: 0, once: false, topics: none))
   one_shot = state.subscribe_in(scope, 2, priority: 0, once: true, topics: none)
   state.emit(0, [], urgent: false)
-  expect state.advance(wants_all) == one_shot
+  expect state.drop_until_due(wants_all) == one_shot
   state.end_delivery(state.begin_delivery(one_shot))
   expect state.scopes[scope].entries.is_empty()
 }

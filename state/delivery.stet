@@ -15,7 +15,7 @@ pub spec fn State.has_lent(self, subscription: Subscription) -> Bool {
   @subscriber(subscription) is some(found) and found.listener is none
 }
 
-// Starts the delivery that `advance` has just found. proved.stet shows that its checks can't fail.
+// Starts the delivery that a search has just found. proved.stet shows that its checks can't fail.
 pub fn State.begin_delivery(edit self, subscription: Subscription) -> Delivery<Event, Listener> {
   spec call = Call { round: old @round(), subscription }
 
@@ -24,12 +24,12 @@ pub fn State.begin_delivery(edit self, subscription: Subscription) -> Delivery<E
   claim if (old self).holds_current_event() { identical(some(result.event), @current_event()) }
   claim identical(some(result.listener), (old self).subscriber(subscription)?.listener)
 
-  audience = @queue.first()?.audience else panic("advance finds an event")
+  audience = @queue.first()?.audience else panic("a search finds an event")
   has_had_turn = @last_called is some(rank) and subscription.rank <= rank
-  if has_had_turn or subscription.rank.1 >= audience { panic("advance finds a turn") }
+  if has_had_turn or subscription.rank.1 >= audience { panic("a search finds a turn") }
 
   (listener, once) =
-    lend_listener(edit @subscribers, subscription.rank) else panic("advance finds a listener")
+    lend_listener(edit @subscribers, subscription.rank) else panic("a search finds a listener")
 
   // This comes before the call, so that nothing the handler does can lead to a second one.
   if once { _ = @unsubscribe(subscription) }

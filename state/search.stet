@@ -3,7 +3,10 @@
 part of state
 
 // Returns who is due next in a round that has begun. If nobody is, it drops that round's event.
-pub fn State.continue_round(edit self, wants: fn(Listener, Event) -> Bool) -> Subscription? {
+pub fn State.continue_or_drop_round(
+  edit self,
+  wants: fn(Listener, Event) -> Bool,
+) -> Subscription? {
   claim @is_after_search(old self, wants, result)
   claim if result is not none or not (old self).has_round_begun() {
     identical(self, old self)
@@ -22,7 +25,7 @@ pub fn State.continue_round(edit self, wants: fn(Listener, Event) -> Bool) -> Su
 }
 
 // Drops the events that have nothing due, and returns who is due to hear the first that's left.
-pub fn State.advance(edit self, wants: fn(Listener, Event) -> Bool) -> Subscription? {
+pub fn State.drop_until_due(edit self, wants: fn(Listener, Event) -> Bool) -> Subscription? {
   claim @is_after_search(old self, wants, result)
   claim (result is none) == @queue.is_empty()
   claim terminates

@@ -101,7 +101,7 @@ stet prove > report.txt 2>&1
 if grep '^Proved' report.txt; then exit 1; fi
 
 # What proved.stet can reach, an importer can't.
-for private in 'bus.core' 'bus.bookmarks' 'bus.lend_core()' 'bus.advance()'; do
+for private in 'bus.core' 'bus.bookmarks' 'bus.lend_core()' 'bus.find_next_delivery()'; do
   cat > src/main.stet <<END
 import local/emitter { Emitter }
 

@@ -1,9 +1,9 @@
-// What a dispatch does when it reaches its limit.
+// Where pauses got to, and how they look on from there. The `look_` functions move only bookmarks,
+// and never drop an event.
 //
 // A pause has to know whether any delivery is due, and the next may be behind a crowd that isn't.
-// So it leaves bookmarks, and a later pause looks on from there. They only say where to look first:
-// a delivery is checked before it counts, and only a search from the front can find that none is
-// due.
+// So it leaves bookmarks, and a later pause starts at those. They only say where to look first: a
+// delivery is checked before it counts, and only a look from the front can find that none is due.
 
 part of state
 
@@ -27,7 +27,7 @@ type Bookmark {
 pub fn Bookmarks.new() -> Bookmarks { Bookmarks {} }
 
 // Returns whether it finds a turn due in a round that has begun, from that round's bookmark on.
-pub fn State.resume_round(
+pub fn State.look_on_in_round(
   self,
   wants: fn(Listener, Event) -> Bool,
   edit bookmarks: Bookmarks,
@@ -52,7 +52,7 @@ pub fn State.mark_round(self, subscription: Subscription, edit bookmarks: Bookma
 }
 
 // Returns whether any queued event has a delivery due, when no round has begun.
-pub fn State.has_any_due(
+pub fn State.look_in_queue(
   self,
   wants: fn(Listener, Event) -> Bool,
   edit bookmarks: Bookmarks,
@@ -65,24 +65,24 @@ pub fn State.has_any_due(
 
   if @queue.is_empty() { return false }
   if bookmarks.urgent is not none or bookmarks.ordinary is not none {
-    if @search_queue(wants, edit bookmarks) { return true }
+    if @look_in_lanes(wants, edit bookmarks) { return true }
     bookmarks = Bookmarks.new()  // A listener may have come to want an event that they were past.
   }
 
-  @search_queue(wants, edit bookmarks)
+  @look_in_lanes(wants, edit bookmarks)
 }
 
-inline fn State.search_queue(
+inline fn State.look_in_lanes(
   self,
   wants: fn(Listener, Event) -> Bool,
   edit bookmarks: Bookmarks,
 ) -> Bool {
-  @search_lane(@queue.lane(urgent: true), wants, edit bookmarks.urgent)
-    or @search_lane(@queue.lane(urgent: false), wants, edit bookmarks.ordinary)
+  @look_in_lane(@queue.lane(urgent: true), wants, edit bookmarks.urgent)
+    or @look_in_lane(@queue.lane(urgent: false), wants, edit bookmarks.ordinary)
 }
 
 // Moves a bookmark on to the next delivery that's due in its lane, or returns false at the end.
-fn State.search_lane(
+fn State.look_in_lane(
   self,
   lane: Lane,
   wants: fn(Listener, Event) -> Bool,
@@ -110,7 +110,7 @@ fn State.search_lane(
   for index in bookmark.number -% lane.first_number..lane.size {
     invariant if old saved is none { bookmark.turn is none and bookmark.invited is none }
 
-    if @search_event(lane.start + index, wants, edit bookmark) {
+    if @look_at_event(lane.start + index, wants, edit bookmark) {
       saved = bookmark
       return true
     }
@@ -123,7 +123,7 @@ fn State.search_lane(
 }
 
 // Moves a bookmark on to the next turn that's due at its event, or returns false if there's none.
-fn State.search_event(
+fn State.look_at_event(
   self,
   position: Int,
   wants: fn(Listener, Event) -> Bool,
