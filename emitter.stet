@@ -3,6 +3,8 @@
 
 pub module
 
+part dispatch, pause
+
 must only panic explicitly
 
 import sorted
@@ -20,38 +22,27 @@ pub type Emitter<Event: Owned, Listener: Owned, Topic: Key + Copy = ()> {
   internal readonly core: Core<Event, Listener, Topic>,
   internal bookmarks: Bookmarks = Bookmarks.new(),  // Where pauses got to.
 }
-  claim every pub method except [lend_core] { identical(@core.wants, old @core.wants) }
+  claim every pub method { identical(@core.wants, old @core.wants) }
 
-  // Each call keeps what the State's methods do. proved.stet has the claims for a dispatch.
-  claim every pub method except [dispatch, dispatch_at_most, deliver_next, lend_core] {
+  // Each list names the only calls that may change something. A dispatch is in all of them, since
+  // its handler can make any call, and proved.stet says what it does.
+
+  // Which listeners have been called, and that what has ended stays so.
+  claim every pub method except [dispatch, dispatch_at_most] {
     @core.state.revives_nothing(old @core.state) and @core.state.keeps_calls(old @core.state)
   }
 
-  claim every pub method except [
-    emit,
-    dispatch,
-    dispatch_at_most,
-    deliver_next,
-    lend_core,
-    find_next_delivery,
-    pause,
-    find_any_delivery,
-  ] {
+  // Which events are queued, and the turns that a topic brings to those who still follow it.
+  claim every pub method except [emit, dispatch, dispatch_at_most] {
     @core.state.keeps_events(old @core.state) and @core.state.keeps_topic_turns(old @core.state)
   }
 
-  claim every pub method except [
-    emit,
-    leave,
-    dispatch,
-    dispatch_at_most,
-    deliver_next,
-    lend_core,
-    find_next_delivery,
-    pause,
-    find_any_delivery,
-  ] { @core.state.keeps_turns(old @core.state) }
+  // The turns of a subscription that hasn't ended.
+  claim every pub method except [emit, leave, dispatch, dispatch_at_most] {
+    @core.state.keeps_turns(old @core.state)
+  }
 
+  // The topics of a subscription that hasn't ended.
   claim every pub method except [
     subscribe,
     subscribe_in,
@@ -59,33 +50,12 @@ pub type Emitter<Event: Owned, Listener: Owned, Topic: Key + Copy = ()> {
     leave,
     dispatch,
     dispatch_at_most,
-    deliver_next,
-    lend_core,
   ] { @core.state.keeps_topics(old @core.state) }
 
-  claim every pub method except [
-    open_scope,
-    end_scope,
-    dispatch,
-    dispatch_at_most,
-    deliver_next,
-    lend_core,
-  ] { @core.state.keeps_scopes(old @core.state) }
-
-// All that a delivery can see. The bookmarks are outside it, so no delivery depends on where
-// earlier dispatches paused.
-internal type Core<Event: Owned, Listener: Owned, Topic: Key + Copy> {
-  internal readonly wants: fn(Listener, Event) -> Bool,
-  internal readonly state: Box<State<Event, Listener, Topic>>,
-
-  // An empty State, which stands in while a handler has the real one. With the Boxes, that makes a
-  // delivery swap two pointers. Moving a whole State, and making an empty one, is much slower.
-  spare: Box<State<Event, Listener, Topic>>? = none,
-}
-  // Between deliveries, every subscription has its listener, and the queue has all its events.
-  claim every subscription: Subscription { not @state.has_lent(subscription) }
-  claim @state.holds_current_event()
-  claim if @spare is some(empty) { empty.is_new() }
+  // Which scopes are open.
+  claim every pub method except [open_scope, end_scope, dispatch, dispatch_at_most] {
+    @core.state.keeps_scopes(old @core.state)
+  }
 
 // What a handler may do to the emitter that's calling it. It has no `dispatch`, so rounds can't
 // nest, and it's unique, so a handler can't keep a copy and rewind to it.
@@ -105,7 +75,7 @@ pub unique type Context<Event: Owned, Listener: Owned, Topic: Key + Copy = ()> {
     @subscription == old @subscription and identical(@event, old @event)
   }
 
-  // Each call keeps what the State's methods do.
+  // Each call leaves alone what the Emitter's call of that name does.
   claim every pub method {
     @state.revives_nothing(old @state) and @state.keeps_calls(old @state)
   }
@@ -292,7 +262,7 @@ pub fn Emitter.dispatch<Event: Owned, Listener: Owned, Topic: Key + Copy, E>(
 ) fails E {
   claim if succeeds { @queued_count() == 0 }
 
-  while @deliver_next(handle) {}
+  while deliver_next(edit self, handle) {}
 }
 
 // Works as `dispatch` does, but calls `handle` at most `limit` times. It may pause midway through a
@@ -316,140 +286,10 @@ pub fn Emitter.dispatch_at_most<Event: Owned, Listener: Owned, Topic: Key + Copy
   for _ in 0..limit {
     invariant @core.state.round() == (old @core.state).round() or @core.state.has_round_begun()
 
-    if not @deliver_next(handle) { return :finished }
+    if not deliver_next(edit self, handle) { return :finished }
   }
 
-  if @pause() { :paused } else { :finished }
-}
-
-// Makes the delivery that's due next, or returns false if there's none. Most of its claims are on
-// `step`, in proved.stet, since they have to name what the handler saw.
-internal fn Emitter.deliver_next<Event: Owned, Listener: Owned, Topic: Key + Copy, E>(
-  edit self,
-  handle: fn(edit Listener, Event, edit Context<Event, Listener, Topic>) fails E,
-) -> Bool fails E {
-  claim if succeeds and not result { @queued_count() == 0 }
-  claim if succeeds and result { @core.state.has_round_begun() }
-  claim Core.deliver.calls.size == if fails or result { 1 } else { 0 }
-
-  subscription = @find_next_delivery() else return false
-  @core.deliver(subscription, handle)
-  true
-}
-
-// This is for proved.stet, which makes deliveries with nothing else in sight.
-internal fn Emitter.lend_core(self) -> edit Core<Event, Listener, Topic> { @core }
-
-// Returns who is to be called next, or none once the queue is empty. It starts with the same step
-// as a pause, which is how proved.stet shows that a pause in between changes nothing.
-internal fn Emitter.find_next_delivery(edit self) -> Subscription? {
-  claim @core.state.is_after_search(old @core.state, @core.wants, result)
-  claim (result is none) == (@queued_count() == 0)
-  claim terminates
-  claim never panics
-
-  next = @core.continue_or_drop_round() else @core.drop_until_due()
-  if next is none { @bookmarks = Bookmarks.new() }  // One may hold a long list of followers.
-  next
-}
-
-// Returns whether another delivery is due. If so, it keeps every event that nobody has heard, since
-// an urgent one may yet make a listener want it. If not, it empties the queue.
-internal fn Emitter.pause(edit self) -> Bool {
-  claim @core.state.is_after_search(old @core.state, @core.wants, none)
-  claim result == (@queued_count() > 0)
-  claim terminates
-  claim never panics
-
-  if @find_any_delivery() { return true }
-  _ = @find_next_delivery()
-  false
-}
-
-// Returns whether any delivery is due, which needn't be the next, and moves the bookmarks on. The
-// only event that it may drop is a begun one whose round has nothing more due.
-internal fn Emitter.find_any_delivery(edit self) -> Bool {
-  spec before = old @core.state
-
-  // Whatever the bookmarks say, the answer is right, and only a begun event can be dropped.
-  claim result == any call: state.Call { before.is_due(call, @core.wants) }
-  claim @core.state.is_after_search(before, @core.wants, none)
-  claim @core.state.round() == before.round()
-    or (before.has_round_begun() and @core.state.round() == before.round() + 1)
-  claim terminates
-  claim never panics
-
-  if @core.state.look_on_in_round(@core.wants, edit @bookmarks) { return true }
-  next = @core.continue_or_drop_round()
-    else return @core.state.look_in_queue(@core.wants, edit @bookmarks)
-  @core.state.mark_round(next, edit @bookmarks)
-  true
-}
-
-// These aren't passed `wants`, so a proof can tell that two calls from one state are alike.
-internal fn Core.continue_or_drop_round(edit self) -> Subscription? {
-  @state.continue_or_drop_round(@wants)
-}
-
-internal fn Core.drop_until_due(edit self) -> Subscription? { @state.drop_until_due(@wants) }
-
-internal fn Core.deliver<Event: Owned, Listener: Owned, Topic: Key + Copy, E>(
-  edit self,
-  subscription: Subscription,
-  handle: fn(edit Listener, Event, edit Context<Event, Listener, Topic>) fails E,
-) fails E {
-  var (delivery, context) = @lend(subscription)
-  handle(edit delivery.listener, delivery.event, edit context) catch e {
-    @spare = replace(edit @state, take_back(context, delivery))
-    fail e
-  }
-
-  // The event that goes back is still that of the current round.
-  prove identical(context.event, some(delivery.event))
-  prove identical(context.state.current_event(), some(delivery.event))
-  @spare = replace(edit @state, take_back(context, delivery))
-}
-
-// Begins a delivery, and moves the state into its Context. With these lines in `deliver`, the
-// `same as` claims in proved.stet wouldn't go through.
-fn Core.lend(
-  edit self,
-  subscription: Subscription,
-) -> (Delivery<Event, Listener>, Context<Event, Listener, Topic>) {
-  claim result.0.subscription == subscription and result.1.subscription == subscription
-
-  delivery = @state.begin_delivery(subscription)
-  context = Context {
-    subscription,
-    state: replace(edit @state, @spare.take() else Box.of(State.new())),
-    event: proof_only(some(delivery.event)),
-  }
-
-  (delivery, context)
-}
-
-// Returns the state that was lent to a handler, with the listener and the event back in it.
-fn take_back<Event: Owned, Listener: Owned, Topic: Key + Copy>(
-  take context: Context<Event, Listener, Topic>,
-  take delivery: Delivery<Event, Listener>,
-) -> Box<State<Event, Listener, Topic>> {
-  if context.subscription != delivery.subscription {
-    panic("a handler swapped its Context with another emitter's")
-  }
-
-  end_delivery(context, delivery)
-}
-
-// This is apart from that check so that it can claim never to panic, which shortens a long proof.
-fn end_delivery<Event: Owned, Listener: Owned, Topic: Key + Copy>(
-  take context: Context<Event, Listener, Topic>,
-  take delivery: Delivery<Event, Listener>,
-) -> Box<State<Event, Listener, Topic>> {
-  claim never panics
-
-  var returned = take context.state
-  returned.end_delivery(delivery)
-  returned
+  if pause(edit self) { :paused } else { :finished }
 }
 
 // Adds an event to the back of the queue, so it waits for the rounds of all earlier ones. If it's

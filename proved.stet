@@ -2,7 +2,10 @@
 // that it's given, so these give it a handler that can do anything that a Context allows.
 
 import sorted
-import ./emitter { Context, Core, Emitter, Outcome, Scope, Subscription }
+import ./emitter {
+  Context, Core, Emitter, Outcome, Scope, Subscription, deliver_next, find_next_delivery, lend_core,
+  pause,
+}
 import ./state { Call, State }
 
 // A listener is the list of the events that it wants.
@@ -96,16 +99,17 @@ fn Handler.handle(
 fn step(edit bus: Bus, edit handler: Handler) -> Bool {
   claim same as plain_step
 
-  bus.deliver_next(
-    (edit listener, event, edit context) => handler.handle(edit listener, event, edit context)
+  deliver_next(
+    edit bus,
+    (edit listener, event, edit context) => handler.handle(edit listener, event, edit context),
   )
 }
 
 // The delivery has a function of its own, which isn't passed a closure. So the proof about pauses
 // can tell that two deliveries from one state are alike, without looking inside them.
 fn plain_step(edit bus: Bus, edit handler: Handler) -> Bool {
-  subscription = bus.find_next_delivery() else return false
-  deliver(edit bus.lend_core(), subscription, edit handler)
+  subscription = find_next_delivery(edit bus) else return false
+  deliver(edit lend_core(edit bus), subscription, edit handler)
   true
 }
 
@@ -196,8 +200,8 @@ fn all_steps(edit bus: Bus, edit handler: Handler) {
 
 fn plain_steps(edit bus: Bus, edit handler: Handler) {
   loop {
-    subscription = bus.find_next_delivery() else return
-    deliver(edit bus.lend_core(), subscription, edit handler)
+    subscription = find_next_delivery(edit bus) else return
+    deliver(edit lend_core(edit bus), subscription, edit handler)
   }
 }
 
@@ -221,7 +225,7 @@ fn some_steps(edit bus: Bus, limit: Size, edit handler: Handler) -> Outcome {
     if not step(edit bus, edit handler) { return :finished }
   }
 
-  if bus.pause() { :paused } else { :finished }
+  if pause(edit bus) { :paused } else { :finished }
 }
 
 // Pausing at any limits and then resuming ends just as never pausing does: with the same calls of
@@ -256,7 +260,7 @@ fn paused_steps(edit bus: Bus, edit handler: Handler, limits: [Size]) {
         if not step(edit bus, edit handler) { return }
       }
 
-      if not bus.pause() { return }
+      if not pause(edit bus) { return }
     }
 
     while step(edit bus, edit handler) {}
@@ -283,17 +287,17 @@ fn paused_plain_steps(edit bus: Bus, edit handler: Handler, limits: [Size]) {
         invariant is_level_with(bus, plain_steps.after(done).bus)
         invariant identical(bookmarks, plain_steps.after(done).bus.bookmarks)
 
-        next = bus.find_next_delivery()
+        next = find_next_delivery(edit bus)
         prove after_find_next_delivery(plain_steps.after(done).bus) is some(ahead)
           and identical(ahead.0.core, bus.core)
           and ahead.1 == next
         subscription = next else return
-        deliver(edit bus.lend_core(), subscription, edit handler)
+        deliver(edit lend_core(edit bus), subscription, edit handler)
         spec done += 1
       }
 
       prove after_continue_or_drop_round(plain_steps.after(done).bus.core) is not none
-      if not bus.pause() { return }
+      if not pause(edit bus) { return }
     }
 
     loop {
@@ -301,12 +305,12 @@ fn paused_plain_steps(edit bus: Bus, edit handler: Handler, limits: [Size]) {
       invariant is_level_with(bus, plain_steps.after(done).bus)
       invariant identical(bookmarks, plain_steps.after(done).bus.bookmarks)
 
-      next = bus.find_next_delivery()
+      next = find_next_delivery(edit bus)
       prove after_find_next_delivery(plain_steps.after(done).bus) is some(ahead)
         and identical(ahead.0.core, bus.core)
         and ahead.1 == next
       subscription = next else return
-      deliver(edit bus.lend_core(), subscription, edit handler)
+      deliver(edit lend_core(edit bus), subscription, edit handler)
       spec done += 1
     }
   } catch e {
@@ -336,6 +340,6 @@ fn after_continue_or_drop_round(
 
 fn after_find_next_delivery(bus: Bus) -> (Bus, Subscription?)? {
   var next = copy bus
-  due = next.find_next_delivery()
+  due = find_next_delivery(edit next)
   (next, due)
 }

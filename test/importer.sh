@@ -101,7 +101,8 @@ stet prove > report.txt 2>&1
 if grep '^Proved' report.txt; then exit 1; fi
 
 # What proved.stet can reach, an importer can't.
-for private in 'bus.core' 'bus.bookmarks' 'bus.lend_core()' 'bus.find_next_delivery()'; do
+for private in 'bus.core' 'bus.bookmarks' 'emitter.lend_core(bus)' \
+  'emitter.find_next_delivery(edit bus)'; do
   cat > src/main.stet <<END
 import local/emitter { Emitter }
 
