@@ -1,6 +1,6 @@
-const first: Rank = (-1, 0)
-const second: Rank = (-1, 1)
-const high_priority: Rank = (-6, 2)
+const first = Rank.new(priority: 0, number: 0)
+const second = Rank.new(priority: 0, number: 1)
+const high_priority = Rank.new(priority: 5, number: 2)
 
 test "the followers of several topics are invited in order, by each topic, without latecomers" {
   var followers = Followers<Char>.new()

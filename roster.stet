@@ -3,9 +3,26 @@
 
 import sorted { SortedMap }
 
-// A subscription's place in every round, lowest first. It's made of the priority, reversed, and a
-// number that's higher than those of all earlier subscriptions.
-pub type Rank = (Int, Int)
+// A subscription's place in every round, lowest first. Ranks compare by their fields, in order.
+pub data Rank {
+  reversed_priority: Int,
+  number: Int,  // This is higher than the numbers of all earlier subscriptions.
+}
+
+Rank is Ordered
+
+pub fn Rank.new(priority: Int, number: Int) -> Rank {
+  Rank { reversed_priority: -1 - priority, number }  // Unlike -priority, this can't overflow.
+}
+
+pub fn Rank.priority(self) -> Int { -1 - @reversed_priority }
+
+// Returns the highest rank below this one, which nobody need have. A search that starts after it
+// starts with this one.
+pub fn Rank.just_before(self) -> Rank {
+  number = @number.checked_sub(1) else panic("subscriptions are numbered from 0")
+  Rank { ..self, number }
+}
 
 pub type Roster<Value: Owned> {
   pub readonly general: SortedMap<Rank, Value>,

@@ -28,7 +28,7 @@ pub type State<Event: Owned, Listener: Owned, Topic: Key + Copy> {
   claim @subscribers.is_valid()
   claim @next_number >= 0
   claim every rank: Rank {
-    if @subscribers.has(rank) { 0 <= rank.1 < @next_number }
+    if @subscribers.has(rank) { 0 <= rank.number < @next_number }
   }
 
   claim every scope, _ in @scopes { scope.number < @scopes_made }
@@ -49,7 +49,7 @@ pub type State<Event: Owned, Listener: Owned, Topic: Key + Copy> {
   // Only a subscription with topics follows any, and only until it ends.
   claim every rank: Rank, topic: Topic {
     if @followers.since(rank, topic) is some(time) {
-      @subscribers.topical.has(rank) and rank.1 <= time < @next_number
+      @subscribers.topical.has(rank) and rank.number <= time < @next_number
     }
   }
 
@@ -57,11 +57,15 @@ pub type State<Event: Owned, Listener: Owned, Topic: Key + Copy> {
   //
   // No follower with a turn is left out of the round, and no general listener is taken for one.
   claim @invited.is_sorted()
-  claim every it in @invited { it.0.1 < @next_number and not @subscribers.general.has(it.0) }
+  claim every it in @invited {
+    it.0.number < @next_number and not @subscribers.general.has(it.0)
+  }
   claim if @queue.first() is some(queued) { queued.is_covered_by(@invited, @followers) }
   claim if @set_aside is some(listed) {
     listed.is_sorted()
-      and (every it in listed { it.0.1 < @next_number and not @subscribers.general.has(it.0) })
+      and (every it in listed {
+        it.0.number < @next_number and not @subscribers.general.has(it.0)
+      })
       and @queue.has_urgent()
       and @queue.get(@queue.urgent_end()) is some(passed)
       and passed.is_covered_by(listed, @followers)

@@ -14,7 +14,7 @@ pub type Bookmarks {
   urgent: Bookmark? = none,
   ordinary: Bookmark? = none,
 }
-  claim if @round is some((_, turn)) { turn.0.1 >= 0 }
+  claim if @round is some((_, turn)) { turn.0.number >= 0 }
 
 // How far pauses have looked down one lane of the queue.
 type Bookmark {
@@ -22,7 +22,7 @@ type Bookmark {
   turn: Invitation? = none,  // The turn at that event which was last found due.
   invited: List<Invitation>? = none,  // Its followers, if they had to be listed ahead of its round.
 }
-  claim if @turn is some(turn) { turn.0.1 >= 0 }
+  claim if @turn is some(turn) { turn.0.number >= 0 }
 
 pub fn Bookmarks.new() -> Bookmarks { Bookmarks {} }
 
@@ -174,6 +174,5 @@ fn Queued.next_due_from<Event: Owned, Topic: Key + Copy, Listener: Owned>(
   }
 
   rest = invited[invited.partition_point(it => it < turn)..]
-  earlier_number = turn.0.1.checked_sub(1) else panic("subscriptions are numbered from 0")
-  @next_due(subscribers, followers, wants, rest, after: (turn.0.0, earlier_number))
+  @next_due(subscribers, followers, wants, rest, after: turn.0.just_before())
 }

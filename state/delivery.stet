@@ -26,7 +26,7 @@ pub fn State.begin_delivery(edit self, subscription: Subscription) -> Delivery<E
 
   audience = @queue.first()?.audience else panic("a search finds an event")
   has_had_turn = @last_called is some(rank) and subscription.rank <= rank
-  if has_had_turn or subscription.rank.1 >= audience { panic("a search finds a turn") }
+  if has_had_turn or subscription.rank.number >= audience { panic("a search finds a turn") }
 
   (listener, once) =
     lend_listener(edit @subscribers, subscription.rank) else panic("a search finds a listener")

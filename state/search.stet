@@ -185,7 +185,7 @@ inline fn first_willing<Event: Owned, Listener: Owned>(
 ) -> Rank? {
   claim if general.is_valid() and result is some(rank) {
     is_between(rank, after, before)
-      and rank.1 < audience
+      and rank.number < audience
       and general.get(rank)?.listener is some(listener)
       and wants(listener, event)
   }
@@ -193,7 +193,7 @@ inline fn first_willing<Event: Owned, Listener: Owned>(
   claim every other: Rank {
     if general.is_valid()
         and is_between(other, after, before)
-        and other.1 < audience
+        and other.number < audience
         and general.get(other)?.listener is some(listener)
         and wants(listener, event) {
       result is some(rank) and rank <= other
@@ -214,7 +214,7 @@ inline fn first_willing<Event: Owned, Listener: Owned>(
   }
 
   for entry in between {
-    if entry.key.1 < audience
+    if entry.key.number < audience
         and entry.value.listener is some(listener)
         and wants(listener, event) {
       return entry.key

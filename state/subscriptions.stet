@@ -10,13 +10,13 @@ pub Subscription is Equal
 
 // Two emitters can give out one number at different priorities, so this shows both.
 Subscription is Shown {
-  fn text(self) -> Text { "subscription {@rank.1} at priority {-1 - @rank.0}" }
+  fn text(self) -> Text { "subscription {@rank.number} at priority {@rank.priority()}" }
 }
 
-spec fn Subscription.priority(self) -> Int { -1 - @rank.0 }
+spec fn Subscription.priority(self) -> Int { -1 - @rank.reversed_priority }
 
 // This is higher than the numbers of all the subscriptions that were made before it.
-spec fn Subscription.number(self) -> Int { @rank.1 }
+spec fn Subscription.number(self) -> Int { @rank.number }
 
 spec fn Subscription.precedes(self, other: Subscription) -> Bool {
   if @priority() != other.priority() { return @priority() > other.priority() }
@@ -79,11 +79,10 @@ pub fn State.subscribe(
 
   claim @is_after_subscribe(old self, listener, priority, once, scope, topics, result)
 
-  // Unlike -priority, this can't overflow.
-  rank = (-1 - priority, @next_number)
+  rank = Rank.new(priority, @next_number)
   @next_number = @next_number.checked_add(1) else out_of_numbers()
   @subscribers.add(rank, Subscriber { listener, once, scope }, is_topical: topics is not none)
-  if topics is some(list) { @followers.add_all(rank, list, now: rank.1) }
+  if topics is some(list) { @followers.add_all(rank, list, now: rank.number) }
   if scope is some(chosen) { @scopes[chosen].add(Subscription { rank }, ()) }
   if once {
     @history =

@@ -75,7 +75,7 @@ spec fn Queued.is_due_to<Event: Owned, Topic: Key + Copy, Listener: Owned>(
   followers: Followers<Topic>,
   wants: fn(Listener, Event) -> Bool,
 ) -> Bool {
-  (if subscribers.general.has(rank) { rank.1 < @audience } else { @reaches(rank, followers) })
+  (if subscribers.general.has(rank) { rank.number < @audience } else { @reaches(rank, followers) })
     and subscribers.get(rank)?.listener is some(listener)
     and @event is some(event)
     and wants(listener, event)
