@@ -3,9 +3,14 @@
 import ./compact { CompactMap }
 import ./roster { Rank }
 
-// A follower, and the position in an event's list of a topic that they share. With these, a turn
-// needn't look at the other topics of either.
-pub type Invitation = (Rank, Int)
+// A follower, and a topic that it shares with an event. With these, a turn needn't look at the
+// other topics of either.
+pub data Invitation {
+  rank: Rank,
+  topic_index: Int,  // Where that topic is in the event's list.
+}
+
+Invitation is Ordered
 
 pub type Followers<Topic: Key + Copy> {
   // When each of a topic's followers began to follow it.
@@ -141,10 +146,10 @@ pub fn Followers.invitations(self, topics: [Topic], time: Int) -> List<Invitatio
   claim terminates
 
   var invited = List<Invitation>()
-  for position, topic in topics {
+  for topic_index, topic in topics {
     invariant every found in invited { @honors(found, topics, time) }
     invariant every other: Invitation {
-      if other.1 < position and @honors(other, topics, time) { invited.has(other) }
+      if other.topic_index < topic_index and @honors(other, topics, time) { invited.has(other) }
     }
 
     members = @by_topic.get(topic) else continue
@@ -154,11 +159,11 @@ pub fn Followers.invitations(self, topics: [Topic], time: Int) -> List<Invitatio
       invariant every found in before { invited.has(found) }
       invariant every other: Rank {
         if not _rest.has(other) and @has_followed(other, topic, time) {
-          invited.has((other, position))
+          invited.has(Invitation { rank: other, topic_index })
         }
       }
 
-      if since < time { invited.push((rank, position)) }
+      if since < time { invited.push(Invitation { rank, topic_index }) }
     }
   }
 
@@ -168,7 +173,7 @@ pub fn Followers.invitations(self, topics: [Topic], time: Int) -> List<Invitatio
 
 // Returns whether an invitation still stands, since its follower hasn't left that topic.
 pub fn Followers.honors(self, invitation: Invitation, topics: [Topic], time: Int) -> Bool {
-  topics.get(invitation.1) is some(topic) and @has_followed(invitation.0, topic, time)
+  topics.get(invitation.topic_index) is some(topic) and @has_followed(invitation.rank, topic, time)
 }
 
 // Returns whether a subscription has followed a topic, without a break, since before a time.

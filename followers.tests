@@ -2,6 +2,8 @@ const first = Rank.new(priority: 0, number: 0)
 const second = Rank.new(priority: 0, number: 1)
 const high_priority = Rank.new(priority: 5, number: 2)
 
+fn invitation(rank: Rank, topic_index: Int) -> Invitation { Invitation { rank, topic_index } }
+
 test "the followers of several topics are invited in order, by each topic, without latecomers" {
   var followers = Followers<Char>.new()
   for (rank, topic, time) in [
@@ -14,15 +16,20 @@ test "the followers of several topics are invited in order, by each topic, witho
   }
 
   all = ['a', 'b', 'c']
-  expect followers.invitations(all, 5) == [(high_priority, 1), (first, 0), (second, 0), (second, 1)]
-  expect followers.invitations(all, 4) == [(high_priority, 1), (second, 0), (second, 1)]
-  expect followers.invitations(['b'], 3) == [(high_priority, 0)]
+  expect followers.invitations(all, 5) == [
+    invitation(high_priority, 1),
+    invitation(first, 0),
+    invitation(second, 0),
+    invitation(second, 1),
+  ]
+  expect followers.invitations(all, 4)
+    == [invitation(high_priority, 1), invitation(second, 0), invitation(second, 1)]
+  expect followers.invitations(['b'], 3) == [invitation(high_priority, 0)]
 
-  invitation = (each(first, second, high_priority), each(0..3))
+  offered = invitation(each(first, second, high_priority), each(0..3))
   time = each(0..6)
   topics = all.first_items(each(0..4))
-  expect followers.honors(invitation, topics, time)
-    == followers.invitations(topics, time).has(invitation)
+  expect followers.honors(offered, topics, time) == followers.invitations(topics, time).has(offered)
 }
 
 test "following twice keeps the earlier time, and leaving loses it" {

@@ -58,13 +58,13 @@ pub type State<Event: Owned, Listener: Owned, Topic: Key + Copy> {
   // No follower with a turn is left out of the round, and no general listener is taken for one.
   claim @invited.is_sorted()
   claim every it in @invited {
-    it.0.number < @next_number and not @subscribers.general.has(it.0)
+    it.rank.number < @next_number and not @subscribers.general.has(it.rank)
   }
   claim if @queue.first() is some(queued) { queued.is_covered_by(@invited, @followers) }
   claim if @set_aside is some(listed) {
     listed.is_sorted()
       and (every it in listed {
-        it.0.number < @next_number and not @subscribers.general.has(it.0)
+        it.rank.number < @next_number and not @subscribers.general.has(it.rank)
       })
       and @queue.has_urgent()
       and @queue.get(@queue.urgent_end()) is some(passed)

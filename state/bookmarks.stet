@@ -10,19 +10,25 @@ part of state
 // Urgent events arrive ahead of ordinary ones, and a round may begin ahead of either. So each has
 // its own bookmark, and finding one of them due doesn't lose the others' places.
 pub type Bookmarks {
-  round: (Int, Invitation)? = none,  // How many events had been dropped, and the turn that was due.
-  urgent: Bookmark? = none,
-  ordinary: Bookmark? = none,
+  round: RoundBookmark? = none,
+  urgent: LaneBookmark? = none,
+  ordinary: LaneBookmark? = none,
 }
-  claim if @round is some((_, turn)) { turn.0.number >= 0 }
+
+// How far pauses have looked in a round that has begun.
+type RoundBookmark {
+  popped_count: Int,  // How many events had left the queue, which tells that round from later ones.
+  turn: Turn,         // The turn that was last found due.
+}
+  claim @turn.rank.number >= 0
 
 // How far pauses have looked down one lane of the queue.
-type Bookmark {
+type LaneBookmark {
   number: Int,  // The event's number in that lane. It may not have been emitted yet.
-  turn: Invitation? = none,  // The turn at that event which was last found due.
+  turn: Turn? = none,  // The turn at that event which was last found due.
   invited: List<Invitation>? = none,  // Its followers, if they had to be listed ahead of its round.
 }
-  claim if @turn is some(turn) { turn.0.number >= 0 }
+  claim if @turn is some(turn) { turn.rank.number >= 0 }
 
 pub fn Bookmarks.new() -> Bookmarks { Bookmarks {} }
 
@@ -36,19 +42,20 @@ pub fn State.look_on_in_round(
   claim terminates
   claim never panics
 
-  (round, turn) = bookmarks.round else return false
+  RoundBookmark { popped_count, turn } = bookmarks.round else return false
   last = @last_called else return false
-  if round != @queue.popped_count() or turn.0 <= last { return false }
+  if popped_count != @queue.popped_count() or turn.rank <= last { return false }
   queued = @queue.first() else panic("a round that has begun has its event")
   found = queued.next_due_from(@subscribers, @followers, wants, @invited, turn) else return false
-  bookmarks.round = (round, found)
+  bookmarks.round = RoundBookmark { popped_count, turn: found }
   true
 }
 
 // Leaves a bookmark at a subscription's turn in the round that has begun.
 pub fn State.mark_round(self, subscription: Subscription, edit bookmarks: Bookmarks) {
   if not @is_subscribed(subscription) { panic("a turn that's due has a subscriber") }
-  bookmarks.round = (@queue.popped_count(), (subscription.rank, 0))
+  turn = Turn { rank: subscription.rank }
+  bookmarks.round = RoundBookmark { popped_count: @queue.popped_count(), turn }
 }
 
 // Returns whether any queued event has a delivery due, when no round has begun.
@@ -86,7 +93,7 @@ fn State.look_in_lane(
   self,
   lane: Lane,
   wants: fn(Listener, Event) -> Bool,
-  edit saved: Bookmark?,
+  edit saved: LaneBookmark?,
 ) -> Bool {
   require lane.start + lane.size <= @queue.count()
 
@@ -105,8 +112,11 @@ fn State.look_in_lane(
   claim never panics
   claim terminates
 
-  var bookmark = saved.take() else Bookmark { number: lane.first_number }
-  if bookmark.number -% lane.first_number < 0 { bookmark = Bookmark { number: lane.first_number } }
+  var bookmark = saved.take() else LaneBookmark { number: lane.first_number }
+  if bookmark.number -% lane.first_number < 0 {
+    bookmark = LaneBookmark { number: lane.first_number }
+  }
+
   for index in bookmark.number -% lane.first_number..lane.size {
     invariant if old saved is none { bookmark.turn is none and bookmark.invited is none }
 
@@ -115,7 +125,7 @@ fn State.look_in_lane(
       return true
     }
 
-    bookmark = Bookmark { number: bookmark.number +% 1 }
+    bookmark = LaneBookmark { number: bookmark.number +% 1 }
   }
 
   saved = bookmark
@@ -127,7 +137,7 @@ fn State.look_at_event(
   self,
   position: Int,
   wants: fn(Listener, Event) -> Bool,
-  edit bookmark: Bookmark,
+  edit bookmark: LaneBookmark,
 ) -> Bool {
   require 0 <= position < @queue.count()
 
@@ -153,7 +163,7 @@ fn State.look_at_event(
     queued.next_due(@subscribers, @followers, wants, invited, after: none)
   }
 
-  prove if bookmark.turn is some((rank, _)) and not @has_round_begun() {
+  prove if bookmark.turn is some(Turn { rank, .. }) and not @has_round_begun() {
     @is_due(Call { round: @round() + position, subscription: Subscription { rank } }, wants)
   }
 
@@ -167,12 +177,20 @@ fn Queued.next_due_from<Event: Owned, Topic: Key + Copy, Listener: Owned>(
   followers: Followers<Topic>,
   wants: fn(Listener, Event) -> Bool,
   invited: [Invitation],
-  turn: Invitation,
-) -> Invitation? {
-  claim if subscribers.is_valid() and result is some((rank, _)) {
-    @is_due_to(rank, subscribers, followers, wants) and (if invited.is_sorted() { turn.0 <= rank })
+  turn: Turn,
+) -> Turn? {
+  claim if subscribers.is_valid() and result is some(Turn { rank, .. }) {
+    @is_due_to(rank, subscribers, followers, wants)
+      and (if invited.is_sorted() { turn.rank <= rank })
   }
 
-  rest = invited[invited.partition_point(it => it < turn)..]
-  @next_due(subscribers, followers, wants, rest, after: turn.0.just_before())
+  rest = invited[invited.partition_point(it => turn.has_passed(it))..]
+  @next_due(subscribers, followers, wants, rest, after: turn.rank.just_before())
+}
+
+// Returns whether the search that found this turn had gone past an invitation. A follower may have
+// left many of an event's topics, and its next check needn't go through those again.
+fn Turn.has_passed(self, invitation: Invitation) -> Bool {
+  if invitation.rank != @rank { return invitation.rank < @rank }
+  @topic_index is some(found) and invitation.topic_index < found
 }

@@ -64,12 +64,17 @@ fn State.next_in_round(self, wants: fn(Listener, Event) -> Bool) -> Rank? {
   }
 
   queued = try @queue.first()
-  queued.next_due(@subscribers, @followers, wants, @invited, after: @last_called)?.0
+  queued.next_due(@subscribers, @followers, wants, @invited, after: @last_called)?.rank
 }
 
-// Returns the first listener after a rank that has a turn at this event, and wants it. It goes
-// through the general listeners and the followers together, so nobody is asked ahead of its turn. A
-// general listener needs no invitation, so it's returned with a position of 0.
+// A turn that a search found due.
+data Turn {
+  rank: Rank,
+  topic_index: Int? = none,  // That of the invitation by which a follower was found, if it's known.
+}
+
+// Returns the first turn after a rank whose listener wants this event. It goes
+// through the general listeners and the followers together, so nobody is asked ahead of its turn.
 fn Queued.next_due<Event: Owned, Topic: Key + Copy, Listener: Owned>(
   self,
   subscribers: Roster<Subscriber<Listener>>,
@@ -77,18 +82,18 @@ fn Queued.next_due<Event: Owned, Topic: Key + Copy, Listener: Owned>(
   wants: fn(Listener, Event) -> Bool,
   invited: [Invitation],
   after: Rank?,
-) -> Invitation? {
+) -> Turn? {
   // What it finds is due whatever list it's given, and is the first if that leaves nobody out.
   spec is_listed = subscribers.is_valid()
     and invited.is_sorted()
     and @is_covered_by(invited, followers)
-    and every it in invited { not subscribers.general.has(it.0) }
+    and every it in invited { not subscribers.general.has(it.rank) }
 
-  claim if subscribers.is_valid() and result is some((rank, _)) {
+  claim if subscribers.is_valid() and result is some(Turn { rank, .. }) {
     @is_due_to(rank, subscribers, followers, wants)
   }
 
-  claim if subscribers.is_valid() and invited.is_sorted() and result is some((rank, _)) {
+  claim if subscribers.is_valid() and invited.is_sorted() and result is some(Turn { rank, .. }) {
     is_between(rank, after, none)
   }
 
@@ -96,32 +101,34 @@ fn Queued.next_due<Event: Owned, Topic: Key + Copy, Listener: Owned>(
     if is_listed
         and is_between(other, after, none)
         and @is_due_to(other, subscribers, followers, wants) {
-      result is some((rank, _)) and rank <= other
+      result is some(Turn { rank, .. }) and rank <= other
     }
   }
 
   event = try @event  // An Emitter is proved to hold it, as it does every listener.
   var passed = after, has_declined = false
-  start = if after is some(last) { invited.partition_point(it => it.0 <= last) } else { 0 }
+  start = if after is some(last) { invited.partition_point(it => it.rank <= last) } else { 0 }
   prove every i in 0..invited.size {
-    if invited.is_sorted() { (i >= start) == is_between(invited[i].0, after, none) }
+    if invited.is_sorted() { (i >= start) == is_between(invited[i].rank, after, none) }
   }
 
   // A follower with a turn has an invitation that still stands, and it's in the list.
   prove every other: Rank {
     if @topics is some(topics) and @reaches(other, followers) {
-      any position in 0..topics.size { @honors((other, position), followers) }
+      any topic_index in 0..topics.size {
+        @honors(Invitation { rank: other, topic_index }, followers)
+      }
     }
   }
 
   prove every other: Rank {
     if is_listed and @reaches(other, followers) {
-      any i in 0..invited.size { invited[i].0 == other and @honors(invited[i], followers) }
+      any i in 0..invited.size { invited[i].rank == other and @honors(invited[i], followers) }
     }
   }
 
   for at in start..invited.size {
-    invariant passed == if at == start { after } else { some(invited[at - 1].0) }
+    invariant passed == if at == start { after } else { some(invited[at - 1].rank) }
     invariant if has_declined {
       passed is some(rank) and not is_willing(subscribers.topical.get(rank), wants, event)
     }
@@ -137,14 +144,14 @@ fn Queued.next_due<Event: Owned, Topic: Key + Copy, Listener: Owned>(
 
     invariant every i in start..at {
       not (@honors(invited[i], followers)
-        and is_willing(subscribers.topical.get(invited[i].0), wants, event))
+        and is_willing(subscribers.topical.get(invited[i].rank), wants, event))
     }
 
-    (rank, _) = invited[at]
+    Invitation { rank, topic_index } = invited[at]
 
     // No earlier follower is due, so a general listener that's found ahead of this one is first.
     prove every i in at..invited.size {
-      if invited.is_sorted() { rank <= invited[i].0 }
+      if invited.is_sorted() { rank <= invited[i].rank }
     }
 
     prove every other: Rank {
@@ -158,20 +165,20 @@ fn Queued.next_due<Event: Owned, Topic: Key + Copy, Listener: Owned>(
 
     if rank != passed {
       general = first_willing(subscribers.general, wants, event, @audience, passed, rank)
-      if general is some(found) { return (found, 0) }
+      if general is some(found) { return Turn { rank: found } }
       (passed, has_declined) = (rank, false)
     }
 
     // A follower may have several invitations, but it's asked only once.
     if has_declined or not @honors(invited[at], followers) { continue }
     if subscribers.topical.get(rank)?.listener is some(listener) and wants(listener, event) {
-      return invited[at]
+      return Turn { rank, topic_index }
     }
 
     has_declined = true
   }
 
-  (try first_willing(subscribers.general, wants, event, @audience, passed, none), 0)
+  Turn { rank: try first_willing(subscribers.general, wants, event, @audience, passed, none) }
 }
 
 // This is given only what it searches, since State's claims would swamp the proof of its loop.
