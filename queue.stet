@@ -19,8 +19,6 @@ pub fn Queue.count(self) -> Size { @ahead.size + @behind.size }
 
 pub fn Queue.is_empty(self) -> Bool { @ahead.is_empty() and @behind.is_empty() }
 
-pub fn Queue.has_urgent(self) -> Bool { not @ahead.is_empty() }
-
 pub fn Queue.first(self) -> edit Item? {
   if @ahead.is_empty() { return @behind.first() }
   @ahead.first()

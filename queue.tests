@@ -5,7 +5,7 @@ fn drained(take queue: Queue<Int>) -> List<Int> {
     expect queue.pop() == items.last()
   }
 
-  expect queue.is_empty() and not queue.has_urgent()
+  expect queue.is_empty() and queue.lane(urgent: true).size == 0
   items
 }
 
@@ -15,7 +15,7 @@ test "urgent items go first, and each kind keeps its order" {
   queue.push_urgent(2, keeps_first: false)
   queue.push(3)
   queue.push_urgent(4, keeps_first: false)
-  expect queue.count() == 4 and queue.has_urgent()
+  expect queue.count() == 4 and queue.lane(urgent: true).size == 2
   expect drained(queue) == [2, 4, 1, 3]
 }
 

@@ -19,9 +19,7 @@ pub type State<Event: Owned, Listener: Owned, Topic: Key + Copy> {
   scopes: Map<Scope, CompactMap<Subscription, ()>>,  // The members of each scope that hasn't ended.
   scopes_made: Int,
   queue: Queue<Queued<Event, Topic>>,  // An event stays at the front throughout its round.
-  invited: List<Invitation>,  // Those that stood when that event reached the front, in order.
   last_called: Rank?,  // How far that round has got. A rank stays meaningful if its owner leaves.
-  set_aside: List<Invitation>?,  // The `invited` of an event that lost the front to urgent ones.
   history: ProofOnly<History<Event>>,
 }
   // Subscriptions, scopes and topics, in the parts of those names.
@@ -55,20 +53,17 @@ pub type State<Event: Owned, Listener: Owned, Topic: Key + Copy> {
 
   // The queue, in the words of state/events.stet.
   //
-  // No follower with a turn is left out of the round, and no general listener is taken for one.
-  claim @invited.is_sorted()
-  claim every it in @invited {
-    it.rank.number < @next_number and not @subscribers.general.has(it.rank)
-  }
-  claim if @queue.first() is some(queued) { queued.is_covered_by(@invited, @followers) }
-  claim if @set_aside is some(listed) {
-    listed.is_sorted()
-      and (every it in listed {
-        it.rank.number < @next_number and not @subscribers.general.has(it.rank)
-      })
-      and @queue.has_urgent()
-      and @queue.get(@queue.urgent_end()) is some(passed)
-      and passed.is_covered_by(listed, @followers)
+  // The event at the front has its list of followers. No list leaves out a follower with a turn, or
+  // takes a general listener for one.
+  claim if @queue.first() is some(queued) { queued.invited() is not none }
+  claim every i in 0..@queue.count() {
+    if @queue.at(i).invited() is some(invited) {
+      invited.is_sorted()
+        and @queue.at(i).is_covered_by(invited, @followers)
+        and every it in invited {
+          it.rank.number < @next_number and not @subscribers.general.has(it.rank)
+        }
+    }
   }
 
   // Whoever joins from now on misses the events that are queued.
@@ -176,9 +171,7 @@ pub fn State.new() -> State<Event, Listener, Topic> {
     scopes: Map(),
     scopes_made: 0,
     queue: Queue.new(),
-    invited: [],
     last_called: none,
-    set_aside: none,
     history: proof_only(History { rounds: [], one_shots: [], calls: [] }),
   }
 }

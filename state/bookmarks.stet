@@ -24,9 +24,12 @@ type RoundBookmark {
 
 // How far pauses have looked down one lane of the queue.
 type LaneBookmark {
-  number: Int,  // The event's number in that lane. It may not have been emitted yet.
+  number: Int,         // The event's number in that lane. It may not have been emitted yet.
   turn: Turn? = none,  // The turn at that event which was last found due.
-  invited: List<Invitation>? = none,  // Its followers, if they had to be listed ahead of its round.
+
+  // Stands in for that event's own list of followers, until it has one. A pause can't give the list
+  // to the event, since it mustn't change what a delivery sees.
+  invited: List<Invitation>? = none,
 }
   claim if @turn is some(turn) { turn.rank.number >= 0 }
 
@@ -46,7 +49,8 @@ pub fn State.look_on_in_round(
   last = @last_called else return false
   if popped_count != @queue.popped_count() or turn.rank <= last { return false }
   queued = @queue.first() else panic("a round that has begun has its event")
-  found = queued.next_due_from(@subscribers, @followers, wants, @invited, turn) else return false
+  invited = queued.invited() else panic("the event at the front has its list")
+  found = queued.next_due_from(@subscribers, @followers, wants, invited, turn) else return false
   bookmarks.round = RoundBookmark { popped_count, turn: found }
   true
 }
@@ -155,8 +159,11 @@ fn State.look_at_event(
   claim terminates
 
   queued = @queue.get(position) else panic("a lane is part of the queue")
-  if position > 0 and bookmark.invited is none { bookmark.invited = queued.invitations(@followers) }
-  invited = if bookmark.invited is some(listed) { listed[..] } else { @invited[..] }
+  if queued.invited() is none and bookmark.invited is none {
+    bookmark.invited = queued.invitations(@followers)
+  }
+
+  invited = queued.invited() else (bookmark.invited else panic("a list has just been made"))[..]
   bookmark.turn = if bookmark.turn is some(turn) {
     queued.next_due_from(@subscribers, @followers, wants, invited, turn)
   } else {

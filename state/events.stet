@@ -1,25 +1,36 @@
-// Queueing events, and dropping them when their rounds are over.
+// Queueing events, listing their followers, and dropping them when their rounds are over.
 
 part of state
 
 type Queued<Event: Owned, Topic: Key + Copy> {
   event: Event?,  // This is none only while a Delivery holds the event.
   audience: Int,  // The next number when it was emitted. Those who joined since then miss it.
-  topics: Box<List<Topic>>?,  // Each is listed once. The Box keeps an event with none small.
+  topics: Box<EventTopics<Topic>>?,  // The Box keeps an event with none small.
 }
 
-// Merges the followers of an event's topics. That's done once for each round, since an event may
-// have too many topics to look at each for every delivery. Nobody can gain a turn afterward.
+type EventTopics<Topic: Key + Copy> {
+  list: List<Topic>,                  // Each is listed once.
+  invited: List<Invitation>? = none,  // Their followers, once the event has reached the front.
+}
+
+// Returns the invitations that the event keeps, or none if it has topics and no list yet.
+fn Queued.invited(self) -> [Invitation]? {
+  topics = @topics else return []
+  (try topics.invited)[..]
+}
+
+// Merges the followers of an event's topics into a new list, since an event may have too many
+// topics to look at each for every delivery. Nobody can gain a turn afterward.
 fn Queued.invitations(self, followers: Followers<Topic>) -> List<Invitation> {
   claim result.is_sorted()
   claim every invitation: Invitation { result.has(invitation) == @honors(invitation, followers) }
 
   topics = @topics else return []
-  followers.invitations(topics, @audience)
+  followers.invitations(topics.list, @audience)
 }
 
 fn Queued.honors(self, invitation: Invitation, followers: Followers<Topic>) -> Bool {
-  @topics is some(topics) and followers.honors(invitation, topics, @audience)
+  @topics is some(topics) and followers.honors(invitation, topics.list, @audience)
 }
 
 spec fn Queued.is_covered_by(self, invited: [Invitation], followers: Followers<Topic>) -> Bool {
@@ -42,18 +53,17 @@ pub fn State.emit(edit self, take event: Event, topics: [Topic], urgent: Bool) {
   claim never panics
 
   @history = proof_only(@history.with_round(@round_for(urgent), event, urgent))
-  distinct = if topics.is_empty() { none } else { some(Box.of(Set.of(topics).into_list())) }
-  queued = Queued { event, audience: @next_number, topics: distinct }
-  spec added = queued
-  has_begun = @last_called is not none
-  if @queue.is_empty() {
-    @invited = queued.invitations(@followers)
-  } else if urgent and not has_begun and not @queue.has_urgent() {
-    // An event may lose the front many times, so its followers aren't listed again.
-    @set_aside = replace(edit @invited, queued.invitations(@followers))
+  distinct = if topics.is_empty() {
+    none
+  } else {
+    some(Box.of(EventTopics { list: Set.of(topics).into_list() }))
   }
 
+  queued = Queued { event, audience: @next_number, topics: distinct }
+  spec added = queued
+
   // If a round were interrupted, its listeners would disagree about which event came first.
+  has_begun = @last_called is not none
   if urgent { @queue.push_urgent(queued, keeps_first: has_begun) } else { @queue.push(queued) }
 
   // The queue has changed just as the history did.
@@ -61,6 +71,8 @@ pub fn State.emit(edit self, take event: Event, topics: [Topic], urgent: Bool) {
   prove identical(@queue.at(place), added)
   prove every i in 0..place { identical(@queue.at(i), (old @queue).at(i)) }
   prove every i in place + 1..@queue.count() { identical(@queue.at(i), (old @queue).at(i - 1)) }
+
+  invite_to_first(edit @queue, @followers)
 }
 
 // The event takes its round, and those that it passes each move back by one, with the turns that
@@ -99,17 +111,35 @@ pub spec fn State.is_after_emit(
 fn State.drop_first(edit self) {
   claim old @queue.is_empty() or @round() == old @round() + 1
   claim not @has_round_begun() and @holds_current_event()
-  claim every i in 0..@queue.count() { identical(@queue.at(i), (old @queue).at(i + 1)) }
+  claim every i in 0..@queue.count() { @queue.at(i).is_same_event((old @queue).at(i + 1)) }
   claim never panics
   claim terminates
 
   spec before = self
   _ = @queue.pop()
   @last_called = none
-  listed = if @queue.has_urgent() { none } else { @set_aside.take() }
-  @invited = listed
-    else if @queue.first() is some(next) { next.invitations(@followers) } else { [] }
+  invite_to_first(edit @queue, @followers)
   prove every i in 0..@queue.count() { before.holds_event(i + 1) and @holds_event(i) }
+}
+
+// Gives the event at the front its list of followers, unless it has one. An event may lose the
+// front to urgent ones many times, and keeps its list meanwhile.
+fn invite_to_first<Event: Owned, Topic: Key + Copy>(
+  edit queue: Queue<Queued<Event, Topic>>,
+  followers: Followers<Topic>,
+) {
+  edit first = queue.first() else return
+  edit topics = first.topics else return
+  if topics.invited is none {
+    topics.invited = followers.invitations(topics.list, first.audience)
+  }
+}
+
+// Whether two are alike, apart from a list of followers.
+spec fn Queued.is_same_event(self, other: Queued<Event, Topic>) -> Bool {
+  identical(@event, other.event)
+    and @audience == other.audience
+    and identical(@topics?.list, other.topics?.list)
 }
 
 // The event at the front of the queue, or none if the queue is empty.

@@ -64,7 +64,8 @@ fn State.next_in_round(self, wants: fn(Listener, Event) -> Bool) -> Rank? {
   }
 
   queued = try @queue.first()
-  queued.next_due(@subscribers, @followers, wants, @invited, after: @last_called)?.rank
+  invited = queued.invited() else panic("the event at the front has its list")
+  queued.next_due(@subscribers, @followers, wants, invited, after: @last_called)?.rank
 }
 
 // A turn that a search found due.
@@ -115,7 +116,7 @@ fn Queued.next_due<Event: Owned, Topic: Key + Copy, Listener: Owned>(
   // A follower with a turn has an invitation that still stands, and it's in the list.
   prove every other: Rank {
     if @topics is some(topics) and @reaches(other, followers) {
-      any topic_index in 0..topics.size {
+      any topic_index in 0..topics.list.size {
         @honors(Invitation { rank: other, topic_index }, followers)
       }
     }

@@ -29,7 +29,7 @@ pub spec fn State.is_waiting_on(self, call: Call, topic: Topic) -> Bool {
   not @is_past(call)
     and call.round < @history.rounds.size
     and @queue.at(call.round - @round()).topics is some(topics)
-    and topics.has(topic)
+    and topics.list.has(topic)
     and @followers.has_followed(
       call.subscription.rank,
       topic,
@@ -38,7 +38,7 @@ pub spec fn State.is_waiting_on(self, call: Call, topic: Topic) -> Bool {
 }
 
 spec fn Queued.reaches(self, rank: Rank, followers: Followers<Topic>) -> Bool {
-  @topics is some(topics) and followers.has_followed_any(rank, topics, @audience)
+  @topics is some(topics) and followers.has_followed_any(rank, topics.list, @audience)
 }
 
 // Whether a call is waiting, and its listener wants the event.
