@@ -10,3 +10,9 @@ test "a long-lived scope doesn't keep the subscriptions that have ended" {
   state.end_delivery(state.begin_delivery(one_shot))
   expect state.scopes[scope].entries.is_empty()
 }
+
+test "an event lists each of its topics once, whether it has few or many" {
+  distinct = List.filled_by(each(1, 2, few_topics - 1, few_topics, few_topics + 1), i => i)
+  repeats = distinct.last_items(each(0..3))
+  expect EventTopics.new(distinct + repeats).list == distinct
+}

@@ -2,6 +2,9 @@
 
 part of state
 
+// Up to this many of an event's topics are quicker to compare with each other than to hash.
+const few_topics = 8
+
 type Queued<Event: Owned, Topic: Key + Copy> {
   event: Event?,  // This is none only while a Delivery holds the event.
   audience: Int,  // The next number when it was emitted. Those who joined since then miss it.
@@ -11,6 +14,27 @@ type Queued<Event: Owned, Topic: Key + Copy> {
 type EventTopics<Topic: Key + Copy> {
   list: List<Topic>,                  // Each is listed once.
   invited: List<Invitation>? = none,  // Their followers, once the event has reached the front.
+}
+
+fn EventTopics.new(topics: [Topic]) -> EventTopics<Topic> {
+  from topics
+
+  claim every topic: Topic { result.list.has(topic) == topics.has(topic) }
+  claim result.invited is none
+
+  if topics.size <= few_topics and not has_repeats(topics) {
+    EventTopics { list: copy topics }
+  } else {
+    EventTopics { list: Set.of(topics).into_list() }
+  }
+}
+
+fn has_repeats<Topic: Key + Copy>(topics: [Topic]) -> Bool {
+  for i in 1..topics.size {
+    if topics[..i].has(topics[i]) { return true }
+  }
+
+  false
 }
 
 // Returns the invitations that the event keeps, or none if it has topics and no list yet.
@@ -53,12 +77,7 @@ pub fn State.emit(edit self, take event: Event, topics: [Topic], urgent: Bool) {
   claim never panics
 
   @history = proof_only(@history.with_round(@round_for(urgent), event, urgent))
-  distinct = if topics.is_empty() {
-    none
-  } else {
-    some(Box.of(EventTopics { list: Set.of(topics).into_list() }))
-  }
-
+  distinct = if topics.is_empty() { none } else { some(Box.of(EventTopics.new(topics))) }
   queued = Queued { event, audience: @next_number, topics: distinct }
   spec added = queued
 
