@@ -3,7 +3,7 @@
 // in an `is_after_` function below it, since the public calls in emitter.stet claim the same.
 
 part state/subscriptions, state/scopes, state/topics
-part state/events, state/search, state/bookmarks, state/delivery
+part state/events, state/search, state/round, state/bookmarks, state/delivery
 part state/history, state/turns
 
 import sorted { SortedMap }

@@ -131,6 +131,7 @@ fn State.drop_first(edit self) {
   claim old @queue.is_empty() or @round() == old @round() + 1
   claim not @has_round_begun() and @holds_current_event()
   claim every i in 0..@queue.count() { @queue.at(i).is_same_event((old @queue).at(i + 1)) }
+  claim @keeps_later_turns(old self)
   claim never panics
   claim terminates
 
@@ -147,11 +148,31 @@ fn invite_to_first<Event: Owned, Topic: Key + Copy>(
   edit queue: Queue<Queued<Event, Topic>>,
   followers: Followers<Topic>,
 ) {
+  claim queue.count() == old queue.count() and queue.urgent_end() == old queue.urgent_end()
+  claim every i in 1..queue.count() { identical(queue.at(i), (old queue).at(i)) }
+  claim if queue.count() > 0 { queue.at(0).is_after_invite((old queue).at(0), followers) }
+  claim never panics
+  claim terminates
+
   edit first = queue.first() else return
   edit topics = first.topics else return
   if topics.invited is none {
     topics.invited = followers.invitations(topics.list, first.audience)
   }
+}
+
+spec fn Queued.is_after_invite(
+  self,
+  before: Queued<Event, Topic>,
+  followers: Followers<Topic>,
+) -> Bool {
+  @is_same_event(before)
+    and @invited() is some(invited)
+    and if before.invited() is not none {
+      identical(self, before)
+    } else {
+      invited.is_sorted() and every it: Invitation { invited.has(it) == @honors(it, followers) }
+    }
 }
 
 // Whether two are alike, apart from a list of followers.
