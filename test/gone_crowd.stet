@@ -2,9 +2,10 @@
 // A guard keeps changing which of two events he wants, so the pauses keep searching afresh.
 
 import emitter { Emitter }
+import random
 import ./usage { compare }
 
-const crowd = 200_000
+const rooms: List<Text> = ["hall", "yard", "gate"]
 
 type Event = alarm | noise | knock | bell
 type Listener = guard(Event) | resident | bystander  // A guard wants that event, and every alarm.
@@ -35,57 +36,99 @@ fn other_than(awaited: Event) -> Event {
   if awaited == :knock { :bell } else { :knock }
 }
 
-type Exit = leaves | unsubscribes | ends_scope | stays
+// One that rejoins has lost its turn at the bell, but follows the bell's topics again.
+type Exit = leaves | rejoins | unsubscribes | ends_scope | stays
 
-data Run { exit: Exit, frames: Int = 2000, has_resident: Bool = false }
+// Whether the bell is at the front at once, gets there in a dispatch, or waits behind a noise.
+type Arrival = at_once | in_dispatch | behind_noise
+
+data Run {
+  exit: Exit,
+  crowd: Size = 200_000,
+  topics: List<Text> = ["hall"],  // The bell's, and the crowd's.
+  arrival: Arrival = :at_once,
+  is_guard_last: Bool = false,
+  has_resident: Bool = false,
+  frames: Int = 2000,
+  has_quiet_frames: Bool = false,  // Whether there's no noise when the guard gives up on the bell.
+}
+
+fn drawn(edit rng: random.Rng) -> Run {
+  Run {
+    exit: [Exit.leaves, :rejoins, :unsubscribes, :ends_scope][rng.below(4)],
+    crowd: 20_000 + rng.below(30_000),
+    topics: copy rooms[..1 + rng.below(rooms.size)],
+    arrival: Arrival.all[rng.below(Arrival.all.size)],
+    is_guard_last: rng.below(2) == 0,
+    has_resident: rng.below(2) == 0,
+    frames: 1 + rng.below(200),
+    has_quiet_frames: rng.below(2) == 0,
+  }
+}
 
 // Returns an emitter with the bell and the knock queued, and the crowd gone before or after those.
 fn Run.set_up(self, goes_first: Bool) -> Bus {
   var bus = Bus.new(wants)
-  bus.subscribe(:guard(:knock))
+  awaited = if @arrival is :in_dispatch { Event.bell } else { :knock }
+  bus.subscribe(:guard(awaited), priority: if @is_guard_last { -1 } else { 0 })
   scope = bus.open_scope()
-  bystanders = List.filled_by(crowd, _ => {
+  bystanders = List.filled_by(@crowd, _ => {
     if @exit is :ends_scope {
-      bus.subscribe_in(scope, :bystander, topics: ["hall"])
+      bus.subscribe_in(scope, :bystander, topics: @topics)
     } else {
-      bus.subscribe(:bystander, topics: ["hall"])
+      bus.subscribe(:bystander, topics: @topics)
     }
   })
 
   if @has_resident { bus.subscribe(:resident, topics: ["hall"]) }
-  if not goes_first { emit_events(edit bus) }
+  if not goes_first { @emit_events(edit bus) }
   match @exit {
-    :leaves => for bystander in bystanders { bus.leave(bystander, "hall") }
+    :leaves | :rejoins => for bystander in bystanders {
+      for topic in @topics { bus.leave(bystander, topic) }
+    }
     :unsubscribes => for bystander in bystanders { bus.unsubscribe(bystander) }
     :ends_scope => bus.end_scope(scope)
     :stays => {}
   }
 
-  if goes_first { emit_events(edit bus) }
+  if goes_first { @emit_events(edit bus) }
+  if @exit is :rejoins {
+    for bystander in bystanders { bus.follow(bystander, "hall") }
+  }
+
   bus
 }
 
-fn emit_events(edit bus: Bus) {
-  bus.emit(:bell, topics: ["hall"])
+fn Run.emit_events(self, edit bus: Bus) {
+  if @arrival is :in_dispatch { bus.emit(:alarm) }
+  if @arrival is :behind_noise { bus.emit(:noise) }
+  bus.emit(:bell, @topics)
   bus.emit(:knock)
+  if @arrival is :in_dispatch {
+    expect_dispatch(edit bus, 1, [(:guard(:bell), :alarm)], queued: 2)
+  }
 }
 
 // Returns the time of the frames alone, and checks every answer.
 fn Run.time_frames(self, goes_first: Bool) -> Duration {
   var bus = @set_up(goes_first), awaited = Event.knock
+  ordinary = if @arrival is :behind_noise { 3 } else { 2 }
   start = usage.so_far().time
   for _ in 0..@frames {
+    noises = if @has_quiet_frames and awaited == :bell { 0 } else { 1 }
     bus.emit(:alarm, urgent: true)
-    bus.emit(:noise, urgent: true)
-    expect_dispatch(edit bus, 1, [(:guard(awaited), :alarm)], queued: 3)
+    for _ in 0..noises { bus.emit(:noise, urgent: true) }
+    expect_dispatch(edit bus, 1, [(:guard(awaited), :alarm)], queued: noises + ordinary)
     awaited = other_than(awaited)
   }
 
   time = usage.so_far().time - start
-  var calls = List<(Listener, Event)>()
-  if awaited == :bell { calls.push((:guard(:bell), :bell)) }
-  if @has_resident { calls.push((:resident, :bell)) }
-  if awaited == :knock { calls.push((:guard(:knock), :knock)) }
+  var calls: List<(Listener, Event)> = [(:guard(awaited), awaited)]
+  is_guard_first = awaited == :bell and not @is_guard_last
+  if @has_resident {
+    calls.insert(if is_guard_first { 1 } else { 0 }, (:resident, :bell))
+  }
+
   expect_dispatch(edit bus, calls.size + 1, calls, queued: 0)
   time
 }
@@ -93,8 +136,8 @@ fn Run.time_frames(self, goes_first: Bool) -> Duration {
 // Stops the script unless the frames are about as quick as if the crowd had gone before the bell.
 // Going past it even once takes only a few milliseconds, so the margin is tight, with five tries.
 fn Run.check(self) {
-  baseline = @time_frames(goes_first: true)
   for _ in 0..5 {
+    baseline = @time_frames(goes_first: true)
     time = @time_frames(goes_first: false)
     Console.print("{self}: {time.micros()} µs, against {baseline.micros()} µs")
     if time <= baseline * 3 + 200us { return }
@@ -110,7 +153,7 @@ fn check_crowd_that_stays() {
   start = usage.so_far().time
   for _ in 0..run.frames / 2 {
     expect_dispatch(edit bus, 2, [(:guard(:knock), :knock)], queued: 0)
-    emit_events(edit bus)
+    run.emit_events(edit bus)
   }
 
   rounds = usage.so_far().time - start
@@ -124,4 +167,7 @@ fn main() {
   Run { exit: :leaves, frames: 2001 }.check()
   Run { exit: :leaves, has_resident: true }.check()
   check_crowd_that_stays()
+
+  var rng = random.new(1)
+  for _ in 0..60 { drawn(edit rng).check() }
 }
