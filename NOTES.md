@@ -12,5 +12,5 @@ None.
 6. **Time.**
    - Following, leaving and unsubscribing don't go through other listeners or the queue, and emitting doesn't go through the queue.
    - A round doesn't go past listeners that follow only other topics, except once for one that left after the event first reached the front of the queue. A turn takes no time for the topics that its follower and its event don't share, so the order of a list of topics doesn't matter to speed.
-   - A pause may also go past a follower that left after the event reached the front or a pause first looked at it. But each pause looks on from where the last one got to. So while a delivery that was due at one pause is still due, later ones don't keep going past the listeners and events ahead of it that have left, ended, declined or gone unwanted. Only when nothing is due from there on does a pause search afresh, and go past them again.
+   - A pause may also go past a follower that left after a pause looked at its event. If that event is at the front now, it may go past any that left after it first got there. But each pause looks on from where the last one got to. So while a delivery that was due at one pause is still due, later ones don't keep going past the listeners and events ahead of it that have left, ended, declined or gone unwanted. Only when nothing is due from there on does a pause search afresh, and go past them again. Even then, followers that have left or ended cost nothing at an event that's behind the front.
 7. **Memory.** A topic with no followers and no queued events takes no memory. What's kept for a topic, a subscription or a scope is in proportion to what it has now. Only tables that the whole emitter shares may keep their room.

@@ -165,7 +165,7 @@ A follower is offered an event if it has followed one of that event's topics, wi
 - **Most calls are quick at any size.** Subscribing, following, leaving, unsubscribing and emitting take a few lookups for each topic involved, and ending a scope does that for each member. A call of your handler costs about 0.1 µs, and a million one-shot listeners are subscribed and called in about a second.
 - **A round takes time for each general listener and each follower of its topics,** even those that don't want the event, came too late for it or left after it reached the front of the queue. A follower counts once for each topic that it shares with the event, in both time and memory. Other topics and their followers cost nothing, so use topics when you have many listeners.
 - **An event's followers are gathered and sorted when it first reaches the front of the queue.** That may be during `emit`.
-- **A limit counts calls, and not time.** A dispatch may go past any number of listeners and events to find its next call, or to learn at its limit whether one is due. Repeated pauses stay quick, since each looks on from where the last one got to. Only when nothing is due from there on does one look through the whole queue again.
+- **A limit counts calls, and not time.** A dispatch may go past any number of listeners and events to find its next call, or to learn at its limit whether one is due. Repeated pauses stay quick, since each looks on from where the last one got to. Only when nothing is due from there on does one look through the whole queue again. It then gathers the followers of each event behind the front afresh, so it spends no time on those that have gone.
 - **A topic, a subscription or a scope takes memory for what it has now,** and gives back its spare room below a quarter of its peak. A topic with no followers and no queued events takes none, but a scope takes some until you end it. Tables that the whole emitter shares, such as the queue, keep their room for later.
 
 ## What's proved
@@ -185,5 +185,5 @@ The proofs are checked for the types that this repository uses. Those about your
 ## What's only tested
 - Whole runs that mix pauses, failures and calls between dispatches are compared with a plain model, in tests/model.tests. It also checks that an urgent event during a pause gives the same calls as one from the last handler, and that a pause drops an event whose round is over.
 - Other tests in tests/ check that `wants` is asked only about listeners that are offered the event, and that cleanups run once and on time. They also cover snapshots, values that can't be copied, and printing.
-- The scripts in test/ run a million listeners or events, and 200,000 topics. They check that memory is given back, and that repeated pauses and unshared topics stay cheap. The times above are measured, but not checked.
+- The scripts in test/ run a million listeners or events, and 200,000 topics. They check that memory is given back, and that repeated pauses, pauses behind a crowd that has gone, and unshared topics stay cheap. The times above are measured, but not checked.
 - test/importer.sh runs the tests and the examples above from another project, and checks that the package leaves it nothing to prove.

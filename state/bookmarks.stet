@@ -27,8 +27,8 @@ type LaneBookmark {
   number: Int,         // The event's number in that lane. It may not have been emitted yet.
   turn: Turn? = none,  // The turn at that event which was last found due.
 
-  // Stands in for that event's own list of followers, until it has one. A pause can't give the list
-  // to the event, since it mustn't change what a delivery sees.
+  // A stand-in for that event's list of followers, made while it was behind the front. A pause
+  // can't give it to the event, since it mustn't change what a delivery sees.
   invited: List<Invitation>? = none,
 }
   claim if @turn is some(turn) { turn.rank.number >= 0 }
@@ -159,11 +159,17 @@ fn State.look_at_event(
   claim terminates
 
   queued = @queue.get(position) else panic("a lane is part of the queue")
-  if queued.invited() is none and bookmark.invited is none {
-    bookmark.invited = queued.invitations(@followers)
+
+  // An event's own list may date from before urgent ones passed it, and hold a crowd that has gone
+  // since. So behind the front, a pause makes a stand-in, and later ones keep to it.
+  prefers_stand_in = position > 0 or bookmark.invited is not none
+  invited = if queued.invited() is some(own) and (own.is_empty() or not prefers_stand_in) {
+    own
+  } else {
+    if bookmark.invited is none { bookmark.invited = queued.invitations(@followers) }
+    (bookmark.invited else panic("a list has just been made"))[..]
   }
 
-  invited = queued.invited() else (bookmark.invited else panic("a list has just been made"))[..]
   bookmark.turn = if bookmark.turn is some(turn) {
     queued.next_due_from(@subscribers, @followers, wants, invited, turn)
   } else {

@@ -81,6 +81,9 @@ fn Run.set_up(self, goes_first: Bool) -> Bus {
   })
 
   if @has_resident { bus.subscribe(:resident, topics: ["hall"]) }
+
+  // Latecomers take time, unless an event has no followers at all. So both runs keep one.
+  if @exit is :rejoins { bus.subscribe(:bystander, topics: ["hall"]) }
   if not goes_first { @emit_events(edit bus) }
   match @exit {
     :leaves | :rejoins => for bystander in bystanders {
